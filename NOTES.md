@@ -1,0 +1,22 @@
+# Notes
+
+## Open questions
+- **Do depots count?** SPEC.md names none, so a bus starts at its first trip and ends at its last.
+  Driving from and to a depot isn't counted as empty driving.
+- **Are the recovery minutes the same after every trip?** They're taken to be, and the user has to
+  give them, since a default would quietly make plans too tight or too loose.
+- **May the new plan drive empty for longer than the old one?** It's taken that it may, since the
+  fleet comes first. The comparison shows it when it does.
+
+## Rules that must always hold
+1. Every trip is run exactly once, at its published time.
+2. A bus always has time for its recovery minutes and its empty travel before its next trip.
+3. I never need more buses than the old plan did.
+4. Trimming empty driving never adds a bus.
+5. If I'm told that fewer buses can't do it, no plan with fewer exists, and I can check why.
+6. No plan with the same number of buses drives empty for fewer minutes.
+
+## Other rules
+- The old plan takes trips in order of departure, and in the file's order if they leave together.
+  Each goes to the lowest-numbered bus that can reach it, or else to a new bus.
+- A bus that is ready in the very minute of a departure can run it.
