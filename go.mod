@@ -1,0 +1,3 @@
+module fewerbuses
+
+go 1.23
