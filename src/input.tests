@@ -1,0 +1,63 @@
+const trips_header = "trip,from,departs,to,arrives\n"
+
+fn refusal(attempt: fn() fails BadLine) -> BadLine? {
+  attempt() catch bad { return bad }
+  none
+}
+
+test "trips are read by their columns' names, whatever else the file has" {
+  table = read_trips(
+    "\u{feff}route,to,from,arrives,departs,trip\r\n7, Quay ,\"Mill, east\",24:10,23:40,N1\r\n",
+    recovery: 5,
+  )
+
+  expect table.stops == ["Mill, east", "Quay"] and table.recovery == 5
+  expect table.trips == [Trip { id: "N1", from: 0, departs: 1420, to: 1, arrives: 1450 }]
+}
+
+test "a bad trip is refused with its line" {
+  (row, problem) = each(
+    ("a,X,7:00,Y,7:30", Problem.repeated_trip("a")),
+    (" ,X,7:00,Y,7:30", Problem.blank("trip")),
+    ("b,X,7:00,,7:30", Problem.blank("to")),
+    ("b,X,7am,Y,7:30", Problem.not_a_time("departs")),
+    ("b,X,7:00,Y,7:60", Problem.not_a_time("arrives")),
+    ("b,X,7:00,Y,7:00", Problem.takes_no_time),
+    ("b,X,23:50,Y,00:10", Problem.takes_no_time),
+    ("b,X,7:00,Y", Problem.not_csv(:wrong_cell_count)),
+  )
+
+  text = "{trips_header}a,X,6:00,Y,6:30\n{row}\n"
+  expect refusal(() => { _ = read_trips(text, 0) }) == BadLine { line: 3, problem }
+}
+
+test "a file needs its header, but no rows" {
+  expect read_trips(trips_header, 0).trips.is_empty()
+  expect read_trips("", 0) fails BadLine { line: 1, problem: :no_column("trip") }
+  expect read_empty_runs("from,to\n", []) fails BadLine { line: 1, problem: :no_column("minutes") }
+}
+
+test "an empty run goes one way, and one for an unknown stop is left out" {
+  runs = read_empty_runs("from,to,minutes\nY,X,12\nX,Z,4\nZ,Y,9\n", ["X", "Y"])
+  expect runs.size == 1 and runs.get((1, 0)) == 12
+}
+
+test "a bad empty run is refused with its line" {
+  (row, problem) = each(
+    ("X,Y,5", Problem.repeated_run),
+    ("Y,X,-1", Problem.not_minutes),
+    ("Y,X,2.5", Problem.not_minutes),
+    ("Y,X,4294967296", Problem.not_minutes),
+    ("Y,X,99999999999999999999", Problem.not_minutes),
+    ("Y,X,", Problem.blank("minutes")),
+  )
+
+  text = "from,to,minutes\nX,Y,5\n{row}\n"
+  expect refusal(() => { _ = read_empty_runs(text, ["X", "Y"]) }) == BadLine { line: 3, problem }
+}
+
+test "damaged text is read or refused, and never panics" (position: u8, replacement: Text) {
+  text = "{trips_header}a,X,6:00,Y,6:30\nb,\"Y\",23:59,X,24:30\n"
+  at = Int(position) % text.size
+  _ = read_trips("{text[..at]}{replacement}{text[at + 1..]}", 0) catch _ {}
+}
