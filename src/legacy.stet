@@ -1,0 +1,33 @@
+// Calls the old Go module in dispatch/. legacy.go answers the port.
+import ./timetable { Minutes, Stop, Timetable }
+
+pub data Journey { from: Stop, departs: Minutes, to: Stop, arrives: Minutes }
+pub data EmptyRun { from: Stop, to: Stop, minutes: Minutes }
+
+// A timetable without its names. Each journey has the index of the trip that it stands for.
+pub data Service { journeys: List<Journey>, empty_runs: List<EmptyRun>, recovery: Minutes }
+
+pub fn Service.of(table: Timetable) -> Service {
+  Service {
+    journeys: table.trips.map(trip => Journey {
+      from: trip.from,
+      departs: trip.departs,
+      to: trip.to,
+      arrives: trip.arrives,
+    }),
+    empty_runs: table.empty_runs.map((leg, minutes) => EmptyRun {
+      from: leg.0,
+      to: leg.1,
+      minutes,
+    }),
+    recovery: table.recovery,
+  }
+}
+
+pub port Legacy {
+  // The old plan, as each bus's trips.
+  first_available(service: Service) readonly -> List<List<Size>>
+
+  // Whether the old test passes every connection in these days.
+  accepts(service: Service, days: [List<Size>]) readonly -> Bool
+}

@@ -1,0 +1,55 @@
+// Timetables that the tests share.
+import random
+import ./input
+import ./timetable { Minutes, Stop, Timetable, Trip }
+
+// Reads the rows of the two files, without their headers.
+pub fn written(trips: [Str], empty_runs: [Str], recovery: Minutes) -> Timetable {
+  var table = input.read_trips("trip,from,departs,to,arrives\n{trips.join("\n")}", recovery)
+  table.empty_runs = input.read_empty_runs("from,to,minutes\n{empty_runs.join("\n")}", table.stops)
+  table
+}
+
+// The old plan sends a's bus empty to run c, where b's is waiting. That leaves none for d.
+pub fn greedy_trap() -> Timetable {
+  written(
+    [
+      "a,Airport,6:00,Market,6:30",
+      "b,Airport,6:00,Harbor,6:30",
+      "c,Harbor,6:45,Airport,7:20",
+      "d,Market,6:50,Airport,7:20",
+    ],
+    ["Market,Harbor,10"],
+    recovery: 5,
+  )
+}
+
+// A crowded, unsorted timetable with many ties. Its empty runs may be missing, one-way, free, or
+// slower than a trip between the same stops.
+pub fn drawn(seed: u64, trip_count: Size) -> Timetable {
+  var rng = random.new(seed)
+  stop_count = 1 + rng.below(5)
+  span = 1 + rng.below(6 * trip_count + 1)
+  listed_quarters = rng.below(5)
+
+  var empty_runs = Map<(Stop, Stop), Minutes>(), trips = List<Trip>()
+  for from in 0..stop_count {
+    for to in 0..stop_count {
+      if rng.below(4) < listed_quarters { empty_runs[(from, to)] = rng.below(9) }
+    }
+  }
+
+  for number in 0..trip_count {
+    departs = rng.below(span)
+    trips.push(Trip {
+      id: "t{number}",
+      from: rng.below(stop_count),
+      departs,
+      to: rng.below(stop_count),
+      arrives: departs + 1 + rng.below(6),
+    })
+  }
+
+  stops = List.filled_by(stop_count, stop => "s{stop}")
+  Timetable { stops, trips, empty_runs, recovery: rng.below(3) }
+}
