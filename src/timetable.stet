@@ -24,6 +24,11 @@ pub fn Timetable.empty_minutes(self, from: Stop, to: Stop) -> Minutes? {
   if from == to { 0 } else { none }
 }
 
+// For two trips that are known to connect.
+pub fn Timetable.empty_minutes_between(self, first: Size, second: Size) -> Minutes {
+  @empty_minutes(@trips[first].to, @trips[second].from) else panic("a connection has an empty run")
+}
+
 // The spec's rule, which plans are checked against. They're made with the old Go module's test.
 pub fn Timetable.allows(self, first: Trip, second: Trip) -> Bool {
   // A bus is never on two trips at once, and never loses its recovery minutes.

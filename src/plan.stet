@@ -1,0 +1,63 @@
+// What makes a plan workable, however it was made.
+import ./timetable { Timetable }
+
+// Each day is one bus's trips, in the order that it runs them. A plan holds no times of its own, so
+// it can't move a trip from its published time.
+pub data Plan { days: List<List<Size>> }
+
+pub spec fn is_day(table: Timetable, day: [Size]) -> Bool {
+  day.size > 0
+    and (every trip in day { trip < table.trips.size })
+    and every at in 1..day.size { table.allows(table.trips[day[at - 1]], table.trips[day[at]]) }
+}
+
+// Every connection is allowed, and every trip is run exactly once.
+pub spec fn is_workable(table: Timetable, plan: Plan) -> Bool {
+  (every day in plan.days { is_day(table, day) })
+    and every trip in 0..table.trips.size { plan.days.flat_map(day => day).count_of(trip) == 1 }
+}
+
+pub fn Plan.passes_check(self, table: Timetable) -> Bool {
+  claim result == is_workable(table, self)
+
+  @days.all(day => can_run(table, day))
+    and has_each_once(@days.flat_map(day => day), table.trips.size)
+}
+
+fn can_run(table: Timetable, day: [Size]) -> Bool {
+  claim result == is_day(table, day)
+
+  if day.is_empty() or day.any(trip => trip >= table.trips.size) { return false }
+  for at in 1..day.size {
+    if not table.allows(table.trips[day[at - 1]], table.trips[day[at]]) { return false }
+  }
+
+  true
+}
+
+fn has_each_once(trips: [Size], trip_count: Size) -> Bool {
+  require every trip in trips { trip < trip_count }
+  claim result == every trip in 0..trip_count { trips.count_of(trip) == 1 }
+
+  var times_run = List.filled(trip_count, 0)
+  for at, trip in trips {
+    invariant times_run.size == trip_count
+    invariant every other in 0..trip_count { times_run[other] == trips[..at].count_of(other) }
+
+    times_run[trip] += 1
+  }
+
+  times_run.all(times => times == 1)
+}
+
+pub fn Plan.fleet(self) -> Size { @days.size }
+
+// The minutes that a workable plan's buses drive empty between trips.
+pub fn Plan.empty_minutes(self, table: Timetable) -> Int {
+  var total = 0
+  for day in @days {
+    for at in 1..day.size { total += table.empty_minutes_between(day[at - 1], day[at]) }
+  }
+
+  total
+}
