@@ -1,11 +1,32 @@
 // The Go side of legacy.stet. stet adds its types and a main function to this package.
 package main
 
-import "fewerbuses/dispatch"
+import (
+	"sort"
+
+	"fewerbuses/dispatch"
+)
 
 func FirstAvailable(service Service) [][]Int {
 	rules, trips := convert(service)
 	return rules.FirstAvailable(trips)
+}
+
+func EarliestFollowers(service Service, queues [][]Int) [][]Int {
+	rules, trips := convert(service)
+	followers := make([][]Int, len(trips))
+	for index, first := range trips {
+		for _, queue := range queues {
+			// A bus that's in time for one departure is in time for the stop's later ones.
+			at := sort.Search(len(queue), func(at int) bool {
+				return rules.CanFollow(first, trips[queue[at]])
+			})
+			if at < len(queue) {
+				followers[index] = append(followers[index], queue[at])
+			}
+		}
+	}
+	return followers
 }
 
 func Accepts(service Service, days [][]Int) bool {

@@ -28,6 +28,10 @@ pub port Legacy {
   // The old plan, as each bus's trips.
   first_available(service: Service) readonly -> List<List<Size>>
 
+  // For each trip, the first trip in each queue that the old test lets follow it. A queue is one
+  // stop's departures in order of time.
+  earliest_followers(service: Service, queues: [List<Size>]) readonly -> List<List<Size>>
+
   // Whether the old test passes every connection in these days.
   accepts(service: Service, days: [List<Size>]) readonly -> Bool
 }

@@ -50,6 +50,24 @@ fn has_each_once(trips: [Size], trip_count: Size) -> Bool {
   times_run.all(times => times == 1)
 }
 
+// Chains trips into days, given the trip that each one's bus runs next. The buses are numbered in
+// the order that they start work.
+pub fn Plan.chained(table: Timetable, next: [Size?]) -> Plan {
+  var starts_day = List.filled(table.trips.size, true), days = List<List<Size>>()
+  for link in next {
+    if link is some(second) { starts_day[second] = false }
+  }
+
+  for first in table.departure_order() {
+    if not starts_day[first] { continue }
+    var day: List<Size> = [first]
+    while next[day[day.size - 1]] is some(second) { day.push(second) }
+    days.push(day)
+  }
+
+  Plan { days }
+}
+
 pub fn Plan.fleet(self) -> Size { @days.size }
 
 // The minutes that a workable plan's buses drive empty between trips.

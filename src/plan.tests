@@ -29,3 +29,9 @@ test "the old plan is workable" (seed: u64, trip_count: u8) {
   table = samples.drawn(seed, trip_count)
   expect Plan { days: Legacy.first_available(Service.of(table)) }.passes_check(table)
 }
+
+test "links are chained into days, in the order that they start" {
+  table =
+    samples.written(["late,X,9:00,X,9:30", "last,X,9:40,X,9:50", "early,X,6:00,X,9:30"], [], 0)
+  expect Plan.chained(table, [1, none, none]).days == [[2], [0, 1]]
+}

@@ -1,0 +1,18 @@
+import ./samples
+
+test "the connections are exactly those that the spec's rule allows" (seed: u64) {
+  table = samples.drawn(seed, 20)
+  connections = Connections.find(table)
+  for first, trip in table.trips {
+    var follows = List.filled(table.trips.size, false)
+    for earliest in connections.earliest[first] {
+      var waiting: Size? = earliest
+      while waiting is some(second) {
+        follows[second] = true
+        waiting = connections.next_departure[second]
+      }
+    }
+
+    expect follows == table.trips.map(second => table.allows(trip, second))
+  }
+}
