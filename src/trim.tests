@@ -1,0 +1,48 @@
+import ./model
+import ./samples
+
+fn trim(table: Timetable, fleet: Int) -> Plan {
+  trimmed = least_empty_driving(table, Connections.find(table), fleet)
+  expect trimmed.passes_check(table) and trimmed.fleet() == fleet
+  trimmed
+}
+
+test "two buses don't pass each other empty" {
+  var table = samples.greedy_trap()
+  table.empty_runs[(2, 1)] = 10  // Now Harbor to Market is listed too.
+  expect Plan { days: [[0, 2], [1, 3]] }.empty_minutes(table) == 20
+  expect trim(table, 2).days == [[0, 3], [1, 2]]
+}
+
+test "a long empty run is kept if it saves a bus" {
+  table = samples.written(["a,X,0:00,Y,0:30", "b,X,99:00,Y,99:30"], ["Y,X,5900"], 10)
+  expect trim(table, 1).empty_minutes(table) == 5900
+}
+
+test "empty driving is the least that trying everything finds" (seed: u64) {
+  table = samples.drawn(seed, 8)
+  (fleet, empty_minutes) = model.best(table)
+  expect trim(table, fleet).empty_minutes(table) == empty_minutes
+}
+
+// This gives each trip a follower from a table of all pairs. A pair that doesn't connect ends a
+// day, and costs more than all the empty driving could.
+test "on a larger timetable, it agrees with the assignment problem" (seed: u64) {
+  bus_cost = 1_000_000
+  table = samples.drawn(seed, 60)
+  var costs = List<u32>()
+  for i, first in table.trips {
+    for j, second in table.trips {
+      costs.push(
+        u32(if table.allows(first, second) { table.empty_minutes_between(i, j) } else { bus_cost })
+      )
+    }
+  }
+
+  var total = 0
+  for row, column in graph.min_cost_assignment(60, 60, costs) {
+    total += costs[row * 60 + Int(column else panic("the table is square"))]
+  }
+
+  expect trim(table, total / bus_cost).empty_minutes(table) == total % bus_cost
+}
