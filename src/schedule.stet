@@ -1,0 +1,73 @@
+// The finished work. Neither the Go code nor the searches are proved, so their answers are checked
+// here, and the claims say that no Schedule can skip those checks.
+import ./bound { Bound, is_sound, no_plan_beats }
+import ./connections { Connections }
+import ./legacy { Legacy, Service }
+import ./plan { Plan, is_workable }
+import ./rematch { Rematched }
+import ./timetable { Timetable }
+import ./trim
+
+pub type Schedule {
+  pub readonly table: Timetable,
+  pub readonly old_plan: Plan,
+  pub readonly rematched: Plan,
+  pub readonly trimmed: Plan,
+  pub readonly bound: Bound,
+}
+  // Each plan runs every trip exactly once, with time for every connection.
+  claim is_workable(@table, @old_plan)
+  claim is_workable(@table, @rematched)
+  claim is_workable(@table, @trimmed)
+
+  // The bound is true, and the new plan meets it.
+  claim is_sound(@table, @bound) and @trimmed.days.size == @bound.fewest_buses()
+
+  // Trimming adds no bus, and the fleet is no larger than the old plan's.
+  claim @trimmed.days.size <= @rematched.days.size
+  claim @trimmed.days.size <= @old_plan.days.size
+
+// Nobody could have done with fewer buses.
+pub proof fn fleet_is_smallest(schedule: Schedule, rival: Plan) {
+  require is_workable(schedule.table, rival)
+  claim schedule.trimmed.days.size <= rival.days.size
+
+  no_plan_beats(schedule.table, schedule.bound, rival)
+}
+
+// Only a bug, here or in the Go code, can cause this.
+pub data FailedCheck {}
+
+pub fn Schedule.make(table: Timetable) -> Schedule {
+  claim if succeeds { identical(result.table, table) }
+
+  service = Service.of(table)
+  old_plan = Plan { days: Legacy.first_available(service) }
+  if not old_plan.passes_check(table) { fail FailedCheck {} }
+
+  connections = Connections.find(table)
+  rematched = rematch.minimize_fleet(table, connections, old_plan)
+  trimmed = trim.least_empty_driving(table, connections, rematched.plan.fleet())
+
+  // The searches infer most connections from an earlier one, so the old test has the last word.
+  if not Legacy.accepts(service, trimmed.days) { fail FailedCheck {} }
+  Schedule.checked(table, old_plan, rematched, trimmed) else fail FailedCheck {}
+}
+
+fn Schedule.checked(
+  table: Timetable,
+  old_plan: Plan,
+  rematched: Rematched,
+  trimmed: Plan,
+) -> Schedule? {
+  proved require is_workable(table, old_plan)
+  claim if result is some(schedule) { identical(schedule.table, table) }
+
+  bound = rematched.bound
+  if not (rematched.plan.passes_check(table) and trimmed.passes_check(table)) { return none }
+  if not bound.passes_check(table) or trimmed.fleet() != bound.fewest_buses() { return none }
+
+  proof no_plan_beats(table, bound, old_plan)
+  proof no_plan_beats(table, bound, rematched.plan)
+  Schedule { table, old_plan, rematched: rematched.plan, trimmed, bound }
+}

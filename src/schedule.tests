@@ -1,0 +1,36 @@
+import ./model
+import ./samples
+
+test "the new plan is the best that trying everything finds" (seed: u64) {
+  table = samples.drawn(seed, Size(seed % 9))
+  schedule = Schedule.make(table)
+  expect (schedule.trimmed.fleet(), schedule.trimmed.empty_minutes(table)) == model.best(table)
+}
+
+test "the checks pass, and trimming never adds empty driving" (seed: u64, trip_count: u8) {
+  table = samples.drawn(seed, trip_count)
+  schedule = Schedule.make(table)
+  expect schedule.trimmed.empty_minutes(table) <= schedule.rematched.empty_minutes(table)
+}
+
+test "an old plan that drops a trip is refused" {
+  Legacy.first_available.answer_next([[0, 2], [1]])
+  expect Schedule.make(samples.greedy_trap()) fails FailedCheck {}
+}
+
+test "if the Go code hides connections, the false bound is refused" {
+  Legacy.earliest_followers.answer_next([[2], [2], [], []])
+  expect Schedule.make(samples.greedy_trap()) fails FailedCheck {}
+}
+
+test "if the Go code invents a connection, the plan is refused" {
+  Legacy.earliest_followers.answer_next([[1], []])
+  Legacy.accepts.answer_next(true)
+  table = samples.written(["a,X,6:00,Y,6:30", "b,Y,6:34,X,7:00"], [], recovery: 5)
+  expect Schedule.make(table) fails FailedCheck {}
+}
+
+test "a plan that the old test rejects is refused" {
+  Legacy.accepts.answer_next(false)
+  expect Schedule.make(samples.greedy_trap()) fails FailedCheck {}
+}
