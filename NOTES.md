@@ -20,3 +20,12 @@
 - The old plan takes trips in order of departure, and in the file's order if they leave together.
   Each goes to the lowest-numbered bus that can reach it, or else to a new bus.
 - A bus that is ready in the very minute of a departure can run it.
+- The new plan's buses are numbered in the order that they start work.
+- Columns are found by name, and others are ignored. Spaces around a value are dropped, but case
+  matters in the names of stops and trips.
+- An empty run from a stop to itself is the time to turn round there. It applies to every connection
+  at that stop, and counts as empty driving.
+- A pair of stops may be listed only once. A run to or from a stop that no trip uses is ignored.
+- If no run is listed from a stop where trips end to another where trips start, the report counts
+  those pairs and names one.
+- The timetable is one service day. A bus's last trip isn't connected to the next day's first.
