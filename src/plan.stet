@@ -41,7 +41,6 @@ fn has_each_once(trips: [Size], trip_count: Size) -> Bool {
 
   var times_run = List.filled(trip_count, 0)
   for at, trip in trips {
-    invariant times_run.size == trip_count
     invariant every other in 0..trip_count { times_run[other] == trips[..at].count_of(other) }
 
     times_run[trip] += 1
