@@ -5,8 +5,7 @@ module's first-available-bus plan, rematches connections by augmenting paths, an
 driving. It prints both plans' totals, each bus's day, and evidence that fewer buses can't do it.
 
 ## Running it
-Building needs Linux or a Mac, Go 1.23 or later, and a C compiler. Keep tmp/main.foreign beside the
-program.
+Building needs Go 1.23 or later, and a C compiler. Keep tmp/main.foreign beside the program.
 
     stet build
     tmp/main example/trips.csv example/empty-runs.csv --recovery 5

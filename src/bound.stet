@@ -22,8 +22,9 @@ pub data Bound { roles: List<Role> }
 pub spec fn is_sound(table: Timetable, bound: Bound) -> Bool {
   bound.roles.size == table.trips.size and every first in 0..table.trips.size {
     every second in 0..table.trips.size {
-      if bound.roles[first].is_trapped and table.allows(table.trips[first], table.trips[second]) {
-        bound.roles[second].is_reachable
+      if bound.roles[first] is :key | :later
+          and table.allows(table.trips[first], table.trips[second]) {
+        bound.roles[second] is :later | :bridge
       }
     }
   }
@@ -45,7 +46,11 @@ pub fn Bound.passes_check(self, table: Timetable) -> Bool {
   true
 }
 
-pub fn Bound.fewest_buses(self) -> Int { @roles.sum(role => role.buses) }
+pub fn Bound.fewest_buses(self) -> Int {
+  claim result == @roles.count_of(:key) - @roles.count_of(:bridge)
+
+  @roles.sum(role => role.buses)
+}
 
 pub proof fn no_plan_beats(table: Timetable, bound: Bound, plan: Plan) {
   require is_sound(table, bound), is_workable(table, plan)
