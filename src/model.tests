@@ -1,8 +1,33 @@
-// The best plan for a few trips, found by trying every way to give each a bus. It's written from
-// the spec's words, and calls none of the program's functions.
+// Slow, plain versions of the plans. They're written from the words of SPEC.md and NOTES.md, and
+// call none of the program's functions.
 import ./timetable { Timetable, Trip }
 
-// Returns the fewest buses, and the fewest empty minutes that so few can manage.
+// The minutes that a bus drives empty between two trips, or none if it can't run them in turn.
+fn drive_between(table: Timetable, last: Trip, trip: Trip) -> Int? {
+  listed = table.empty_runs.get((last.to, trip.from))
+  if listed is none and last.to != trip.from { return none }
+  drive = listed else 0
+  if last.arrives + table.recovery + drive > trip.departs { none } else { drive }
+}
+
+// Takes trips in order of departure, and in the file's order if they leave together. Each goes to
+// the lowest-numbered bus that can reach it, or else to a new bus.
+pub fn old_days(table: Timetable) -> List<List<Size>> {
+  var order = List<(Int, Size)>(), days = List<List<Size>>()
+  for row, trip in table.trips { order.push((trip.departs, row)) }
+  for (_, row) in order.sorted() {
+    bus = days.find_where(day => {
+      drive_between(table, table.trips[day[day.size - 1]], table.trips[row]) is not none
+    })
+
+    if bus is some(lowest) { days[lowest].push(row) } else { days.push([row]) }
+  }
+
+  days
+}
+
+// Returns the fewest buses, and the fewest empty minutes that so few can manage. It tries every way
+// to give each trip a bus.
 pub fn best(table: Timetable) -> (Int, Int) {
   best_for_rest(table, table.trips.sorted_by(trip => trip.departs), [])
 }
@@ -12,11 +37,7 @@ fn best_for_rest(table: Timetable, trips: [Trip], buses: [Trip]) -> (Int, Int) {
   trip = trips.first() else return (buses.size, 0)
   var options: List<(Int, Int)> = [best_for_rest(table, trips[1..], buses + [trip])]
   for bus, last in buses {
-    listed = table.empty_runs.get((last.to, trip.from))
-    if listed is none and last.to != trip.from { continue }
-    drive = listed else 0
-    if last.arrives + table.recovery + drive > trip.departs { continue }
-
+    drive = drive_between(table, last, trip) else continue
     var moved = copy buses
     moved[bus] = trip
     (fleet, empty) = best_for_rest(table, trips[1..], moved)

@@ -13,6 +13,16 @@ test "the checks pass, and trimming never adds empty driving" (seed: u64, trip_c
   expect schedule.trimmed.empty_minutes(table) <= schedule.rematched.empty_minutes(table)
 }
 
+test "the saving is measured against the old rule's plan" (seed: u64, trip_count: u8) {
+  table = samples.drawn(seed, trip_count)
+  expect Schedule.make(table).old_plan.days == model.old_days(table)
+}
+
+test "the new plan's buses are numbered as they start work" (seed: u64, trip_count: u8) {
+  table = samples.drawn(seed, trip_count)
+  expect Schedule.make(table).trimmed.days.map(day => table.trips[day[0]].departs).is_sorted()
+}
+
 test "an old plan that drops a trip is refused" {
   Legacy.first_available.answer_next([[0, 2], [1]])
   expect Schedule.make(samples.greedy_trap()) fails FailedCheck {}
