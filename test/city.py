@@ -9,8 +9,11 @@ import re
 import subprocess
 import sys
 import time
+from collections import namedtuple
 
-RECOVERY = 5
+# trips is {id: (departs, from, arrives, to)} in the file's order.
+# runs is {(from, to): minutes}.
+Timetable = namedtuple("Timetable", "trips runs recovery")
 
 
 def clock(minutes):
@@ -18,7 +21,6 @@ def clock(minutes):
 
 
 def make_city(route_count, longest_empty_run):
-    """Returns {id: (departs, from, arrives, to)} and {(from, to): minutes}."""
     rng = random.Random(route_count)
     places = {f"S{n}": (rng.randrange(35), rng.randrange(35)) for n in range(route_count + 1)}
 
@@ -38,10 +40,33 @@ def make_city(route_count, longest_empty_run):
                 departs += headway // 2 if is_rush else headway
 
     runs = {(a, b): distance(a, b) for a in places for b in places if a != b}
-    return trips, {leg: minutes for leg, minutes in runs.items() if minutes <= longest_empty_run}
+    runs = {leg: minutes for leg, minutes in runs.items() if minutes <= longest_empty_run}
+    return Timetable(trips, runs, recovery=5)
 
 
-def plan(trips, runs):
+def with_odd_runs(city):
+    """Gives every third stop a turning time, and makes the shortest empty runs take no time."""
+    stops = sorted({start for _, start, _, _ in city.trips.values()})
+    turns = {(stop, stop): number % 4 for number, stop in enumerate(stops[::3])}
+    free = {leg: 0 for leg, minutes in city.runs.items() if minutes <= 4}
+    return city._replace(runs=city.runs | turns | free)
+
+
+def make_village(seed):
+    """A few crowded, unsorted trips around midnight. An empty run may be missing or free."""
+    rng = random.Random(seed)
+    stops, span, listed = "ABCDE"[: rng.randint(1, 5)], rng.randint(1, 120), rng.random()
+    trips = {}
+    for number in rng.sample(range(100), rng.randint(1, 40)):
+        departs = 1400 + rng.randrange(span)
+        arrives = departs + rng.randint(1, 6)
+        trips[f"T{number}"] = (departs, rng.choice(stops), arrives, rng.choice(stops))
+    legs = [(a, b) for a in stops for b in stops if rng.random() < listed]
+    return Timetable(trips, {leg: rng.choice([0, 1, 2, 8]) for leg in legs}, rng.randrange(4))
+
+
+def plan(table):
+    trips, runs, recovery = table
     with open("trips.csv", "w") as file:
         file.write("trip,from,departs,to,arrives\n")
         for name, (departs, start, arrives, end) in trips.items():
@@ -50,7 +75,7 @@ def plan(trips, runs):
         file.write("from,to,minutes\n")
         file.writelines(f"{a},{b},{minutes}\n" for (a, b), minutes in runs.items())
 
-    arguments = ["trips.csv", "runs.csv", "--recovery", str(RECOVERY), "--old-days"]
+    arguments = ["trips.csv", "runs.csv", "--recovery", str(recovery), "--old-days"]
     return subprocess.check_output([os.environ["PROGRAM"], *arguments], text=True)
 
 
@@ -58,37 +83,70 @@ def cells(departs, start, arrives, end):
     return [clock(departs), start, clock(arrives), end]
 
 
-def audit_days(section, trips, runs):
-    """Returns the number of buses and their empty minutes."""
+def empty_minutes(runs, here, there):
+    return runs.get((here, there), 0 if here == there else None)
+
+
+def counted(number, one, many):
+    return f"{number:,} {one if number == 1 else many}"
+
+
+def first_available(table):
+    """Returns the days that the old plan's rule gives."""
+    trips, runs, recovery = table
+    days, buses = [], []
+    for name in sorted(trips, key=lambda name: trips[name][0]):
+        departs, start, arrives, end = trips[name]
+        for bus, (ready, here) in enumerate(buses):
+            if ready <= departs:
+                drive = empty_minutes(runs, here, start)
+                if drive is not None and ready + drive <= departs:
+                    days[bus].append(name)
+                    buses[bus] = (arrives + recovery, end)
+                    break
+        else:
+            days.append([name])
+            buses.append((arrives + recovery, end))
+    return days
+
+
+def audit_days(section, table):
+    """Returns each bus's trips, and the buses' empty minutes."""
+    trips, runs, recovery = table
     days = {}
     for bus, *row in (line.split() for line in section.splitlines()[1:] if line):
         days.setdefault(bus, []).append(row)
+    assert list(days) == [str(bus + 1) for bus in range(len(days))], "the buses are misnumbered"
 
-    run, empty_minutes = [], 0
+    run, total = [], 0
     for rows in days.values():
         names = [row[1] for row in rows if row[0] == "trip"]
-        run += names
-        expected, ready, here = [], 0, trips[names[0]][1]
+        run.append(names)
+        expected, ready, here = [], 0, None
         for name in names:
             departs, start, arrives, end = trips[name]
-            if here != start:
-                expected.append(["empty", *cells(ready, here, ready + runs[here, start], start)])
-                empty_minutes += runs[here, start]
-                ready += runs[here, start]
+            if here is not None:
+                drive = empty_minutes(runs, here, start)
+                assert drive is not None, f"the bus can't get to {name}"
+                if here != start or drive > 0:
+                    expected.append(["empty", *cells(ready, here, ready + drive, start)])
+                total += drive
+                ready += drive
             assert ready <= departs, f"the bus is late for {name}"
             expected.append(["trip", name, *cells(*trips[name])])
-            ready, here = arrives + RECOVERY, end
+            ready, here = arrives + recovery, end
         assert rows == expected, rows
 
-    assert sorted(run) == sorted(trips), "a trip isn't run exactly once"
-    return len(days), empty_minutes
+    assert sorted(name for day in run for name in day) == sorted(trips), "a trip isn't run once"
+    return run, total
 
 
-def audit_bound(section, trips, runs):
+def audit_bound(section, table):
     """Returns the fewest buses that the printed roles allow."""
-    argument, table = section.split("\n\n")
+    trips, runs, recovery = table
+    argument, rows = section.split("\n\n")
     roles = {}
-    for role, name, *row in (line.split() for line in table.splitlines()[1:]):
+    for role, name, *row in (line.split() for line in rows.splitlines()[1:]):
         assert name not in roles and row == cells(*trips[name])
         roles[name] = role
 
@@ -96,34 +154,84 @@ def audit_bound(section, trips, runs):
     first_ready, last_forbidden = {}, {}
     for name, (departs, start, arrives, end) in trips.items():
         if roles.get(name) in ("key", "later"):
-            first_ready[end] = min(arrives + RECOVERY, first_ready.get(end, float("inf")))
+            first_ready[end] = min(arrives + recovery, first_ready.get(end, float("inf")))
         if roles.get(name) not in ("later", "bridge"):
             last_forbidden[start] = max(departs, last_forbidden.get(start, 0))
     for here, ready in first_ready.items():
         for there, departs in last_forbidden.items():
-            drive = 0 if here == there else runs.get((here, there))
+            drive = empty_minutes(runs, here, there)
             assert drive is None or ready + drive > departs, f"{here} to {there} breaks the bound"
 
-    fewest = list(roles.values()).count("key") - list(roles.values()).count("bridge")
-    assert argument.endswith(f"at least {fewest:,} buses."), argument
-    return fewest
+    keys, bridges = (list(roles.values()).count(role) for role in ("key", "bridge"))
+    counts = counted(keys, "key trip", "key trips")
+    if bridges:
+        counts += f" and {counted(bridges, 'bridge', 'bridges')}"
+    fewest = counted(keys - bridges, "bus", "buses")
+    assert argument.endswith(f"With {counts}, that takes at least {fewest}."), argument
+    allowed = "a later trip or a bridge" if bridges else "a later trip"
+    assert argument.startswith(f"Check that only {allowed} can follow a key trip or a later trip.")
+    return keys - bridges
 
 
-def audit(trips, runs):
-    started = time.monotonic()
-    report = plan(trips, runs)
-    seconds = time.monotonic() - started
+def audit_summary(summary, table, old, new):
+    """Checks the sentences around the totals."""
+    trips, runs, recovery = table
+    saved, extra = old[0] - new[0], new[1] - old[1]
+    fleet = f"saves {counted(saved, 'bus', 'buses')}" if saved else "needs as many buses"
+    driving = f"{counted(abs(extra), 'minute', 'minutes')} {'more' if extra > 0 else 'less'}"
+    assert f"plan {fleet}, and drives empty for {driving if extra else 'just as long'}." in summary
+    pause = counted(recovery, "minute", "minutes")
+    assert summary.startswith(f"{counted(len(trips), 'trip', 'trips')}, with {pause} of recovery")
 
+    starts, ends = ({trip[column] for trip in trips.values()} for column in (1, 3))
+    unlisted = {(a, b) for a in ends for b in starts if a != b and (a, b) not in runs}
+    warning = re.search(r"run is listed for (.*) of stops, such as (.*) to (.*)\.", summary)
+    assert bool(warning) == bool(unlisted)
+    if warning:
+        assert warning[1] == counted(len(unlisted), "pair", "pairs")
+        assert (warning[2], warning[3]) in unlisted
+
+
+def audit(report, table):
+    """Returns the three plans' totals."""
     heading = re.compile(r"^(?:THE ... PLAN|WHY .*)\n", re.M)
-    summary, new_days, old_days, evidence = heading.split(report)
+    summary, new_section, old_section, evidence = heading.split(report)
     totals = re.findall(r"^(?:Old|Rematched|New).* (\d+) +(\d+)$", summary, flags=re.M)
     old, rematched, new = ((int(buses), int(minutes)) for buses, minutes in totals)
-    assert audit_days(old_days, trips, runs) == old
-    assert audit_days(new_days, trips, runs) == new
-    assert audit_bound(evidence, trips, runs) == new[0] == rematched[0] <= old[0]
+
+    old_days, old_minutes = audit_days(old_section, table)
+    new_days, new_minutes = audit_days(new_section, table)
+    assert old_days == first_available(table)
+    assert (len(old_days), old_minutes) == old and (len(new_days), new_minutes) == new
+    assert audit_bound(evidence, table) == new[0] == rematched[0] <= old[0]
     assert new[1] <= rematched[1]
-    print(f"{len(trips)} trips in {seconds:.1f} s: old {old}, rematched {rematched}, new {new}")
-    return evidence
+    audit_summary(summary, table, old, new)
+    return f"old {old}, rematched {rematched}, new {new}"
+
+
+def audit_city(city):
+    started = time.monotonic()
+    report = plan(city)
+    seconds = time.monotonic() - started
+    print(f"{len(city.trips)} trips in {seconds:.1f} s: {audit(report, city)}")
+    return report
+
+
+def audit_village(seed):
+    village = make_village(seed)
+    report = plan(village)
+    try:
+        audit(report, village)
+    except AssertionError as error:
+        raise AssertionError(f"village {seed}: {village}\n{report}") from error
+    return report
+
+
+def expect_odd_rows(report):
+    """Makes sure that an audit met a turn, a run that takes no time and a bridge."""
+    assert re.search(r" empty +\S+ +(\S+) +\S+ +\1$", report, re.M), "no bus turns round"
+    assert re.search(r" empty +(\S+) +\S+ +\1 ", report), "no empty run takes 0 minutes"
+    assert re.search(r"^bridge ", report, re.M), "no trip is a bridge"
 
 
 # Only the one ferry trip can carry a bus from the two trips before it to the two after it.
@@ -135,7 +243,11 @@ ISLAND = {
     "out2": (420, "Slip", 440, "South"),
 }
 
+expect_odd_rows("".join(audit_village(seed) for seed in range(300)))
+
 routes = int(sys.argv[1]) if len(sys.argv) > 1 else 160
-audit(*make_city(routes, longest_empty_run=1000))
-city, short_runs = make_city(routes, longest_empty_run=8)
-assert re.search(r"^bridge +ferry ", audit(city | ISLAND, short_runs), re.M)
+audit_city(make_city(routes, longest_empty_run=1000))
+city = make_city(routes, longest_empty_run=8)
+city = city._replace(trips=city.trips | ISLAND)
+assert re.search(r"^bridge +ferry ", audit_city(city), re.M)
+expect_odd_rows(audit_city(with_odd_runs(city)))
