@@ -17,6 +17,22 @@ pub spec fn is_workable(table: Timetable, plan: Plan) -> Bool {
     and every trip in 0..table.trips.size { plan.days.flat_map(day => day).count_of(trip) == 1 }
 }
 
+// The minutes that are listed for the drive between two trips, or 0 if none are.
+pub spec fn listed_minutes(table: Timetable, first: Size, second: Size) -> Int {
+  if first >= table.trips.size or second >= table.trips.size { return 0 }
+  table.empty_runs.get((table.trips[first].to, table.trips[second].from)) else 0
+}
+
+pub spec fn empty_driving_in(table: Timetable, day: [Size]) -> Int {
+  if day.size < 2 { return 0 }
+  last = day.size - 1
+  empty_driving_in(table, day[..last]) + listed_minutes(table, day[last - 1], day[last])
+}
+
+pub spec fn empty_driving(table: Timetable, days: [List<Size>]) -> Int {
+  days.sum(day => empty_driving_in(table, day))
+}
+
 pub fn Plan.passes_check(self, table: Timetable) -> Bool {
   claim result == is_workable(table, self)
 
@@ -71,9 +87,19 @@ pub fn Plan.fleet(self) -> Size { @days.size }
 
 // The minutes that a workable plan's buses drive empty between trips.
 pub fn Plan.empty_minutes(self, table: Timetable) -> Int {
+  claim result == empty_driving(table, @days)
+
+  @days.sum(day => empty_minutes_in(table, day))
+}
+
+fn empty_minutes_in(table: Timetable, day: [Size]) -> Int {
+  claim result == empty_driving_in(table, day)
+
   var total = 0
-  for day in @days {
-    for at in 1..day.size { total += table.empty_minutes_between(day[at - 1], day[at]) }
+  for at in 1..day.size {
+    invariant total == empty_driving_in(table, day.first_items(at))
+
+    total += table.empty_minutes_between(day[at - 1], day[at])
   }
 
   total
