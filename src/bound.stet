@@ -5,7 +5,7 @@
 // trip may carry a bus between two of them. So a bound gives each trip a role. A bus that has run a
 // key trip stays among the later trips until it runs a bridge. It therefore needs a bridge between
 // any two key trips, and there have to be as many buses as key trips, less the bridges.
-import ./plan { Plan, is_day, is_workable }
+import ./plan { Plan, is_day, is_workable, runs_each_once }
 import ./timetable { Timetable }
 
 pub table Role | buses: Int | is_trapped: Bool | is_reachable: Bool {
@@ -57,12 +57,9 @@ pub proof fn no_plan_beats(table: Timetable, bound: Bound, plan: Plan) {
   claim plan.days.size >= bound.fewest_buses()
 
   days_need_buses(table, bound, plan.days)
+  runs_each_once(table, plan)
   spec all_run = plan.days.flat_map(day => day)
   spec all_trips = range_list(0, table.trips.size)
-  prove every trip in all_run { 0 <= trip < table.trips.size }
-  prove every trip in all_trips { all_trips.count_of(trip) == 1 }
-  prove every trip in 0..table.trips.size { all_run.count_of(trip) == all_trips.count_of(trip) }
-  prove is_permutation(all_run, all_trips)
   prove buses_for(bound, all_run) == buses_for(bound, all_trips)
   prove buses_for(bound, all_trips) == bound.fewest_buses()
 }

@@ -17,6 +17,20 @@ pub spec fn is_workable(table: Timetable, plan: Plan) -> Bool {
     and every trip in 0..table.trips.size { plan.days.flat_map(day => day).count_of(trip) == 1 }
 }
 
+// So a total over a plan's trips is the same as one over the timetable's.
+pub proof fn runs_each_once(table: Timetable, plan: Plan) {
+  require is_workable(table, plan)
+  claim is_permutation(plan.days.flat_map(day => day), range_list(0, table.trips.size))
+
+  spec all_run = plan.days.flat_map(day => day)
+  spec all_trips = range_list(0, table.trips.size)
+  prove every trip in all_run { 0 <= trip < table.trips.size }
+  prove every trip in all_trips { all_trips.count_of(trip) == 1 }
+  prove every trip in 0..table.trips.size { all_run.count_of(trip) == all_trips.count_of(trip) }
+  prove every trip in all_run { all_run.count_of(trip) == all_trips.count_of(trip) }
+  prove every trip in all_trips { all_run.count_of(trip) == all_trips.count_of(trip) }
+}
+
 // The minutes that are listed for the drive between two trips, or 0 if none are.
 pub spec fn listed_minutes(table: Timetable, first: Size, second: Size) -> Int {
   if first >= table.trips.size or second >= table.trips.size { return 0 }

@@ -1,0 +1,30 @@
+import ./samples
+
+// Only one bus can run both trips, and it has to drive empty for 10 minutes.
+fn one_drive() -> Timetable {
+  samples.written(["a,W,6:00,X,6:30", "b,Y,6:45,W,7:00"], ["X,Y,10"], 5)
+}
+
+fn valued(new_bus: Size, worths: [(Int, Int)]) -> Valuation {
+  Valuation { new_bus, worths: worths.map(((at_start, at_end)) => Worth { at_start, at_end }) }
+}
+
+test "a fair valuation shows what each fleet has to drive" {
+  valuation = valued(10, [(10, 0), (10, 0)])
+  expect valuation.passes_check(one_drive())
+  expect valuation.least_empty_minutes(1) == 10 and valuation.least_empty_minutes(2) == 0
+}
+
+test "a valuation that claims too much is refused" {
+  table = one_drive()
+  expect not valued(11, [(11, 0), (11, 0)]).passes_check(table)  // The drive gains 11 minutes.
+  expect not valued(10, [(11, 0), (10, 0)]).passes_check(table)  // A bus is better than new.
+  expect not valued(10, [(10, 0), (10, -1)]).passes_check(table)  // One is worth less than nothing.
+  expect not valued(10, [(10, 0), (10, 0), (10, 0)]).passes_check(table)  // There's no third trip.
+}
+
+// The proof covers the check's answer, but not how many trips it keeps.
+test "only the lowest points at each stop are kept" {
+  points = [(0, 5, 5), (0, 1, 9), (0, 5, 5), (1, 9, 9), (0, 6, 5), (0, 7, 2), (0, 1, 10)]
+  expect lowest(points.map(((stop, time, worth)) => Point { stop, time, worth })) == [1, 0, 5, 3]
+}
