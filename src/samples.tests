@@ -24,6 +24,13 @@ pub fn greedy_trap() -> Timetable {
   )
 }
 
+// Harbor to Market is listed too, so the two buses can pass each other empty.
+pub fn crossing() -> Timetable {
+  var table = greedy_trap()
+  table.empty_runs[(2, 1)] = 10
+  table
+}
+
 // A crowded, unsorted timetable with many ties. Its empty runs may be missing, one-way, free, or
 // slower than a trip between the same stops.
 pub fn drawn(seed: u64, trip_count: Size) -> Timetable {

@@ -1,12 +1,14 @@
 // The finished work. Neither the Go code nor the searches are proved, so their answers are checked
 // here, and the claims say that no Schedule can skip those checks.
+import ./appraise
 import ./bound { Bound, is_sound, no_plan_beats }
 import ./connections { Connections }
 import ./legacy { Legacy, Service }
-import ./plan { Plan, is_workable }
+import ./plan { Plan, empty_driving, is_workable }
 import ./rematch { Rematched }
 import ./timetable { Timetable }
 import ./trim
+import ./valuation { Valuation, floor_for, is_fair, no_plan_drives_less }
 
 pub type Schedule {
   pub readonly table: Timetable,
@@ -14,6 +16,7 @@ pub type Schedule {
   pub readonly rematched: Plan,
   pub readonly trimmed: Plan,
   pub readonly bound: Bound,
+  pub readonly valuation: Valuation,
 }
   // Each plan runs every trip exactly once, with time for every connection.
   claim is_workable(@table, @old_plan)
@@ -27,12 +30,29 @@ pub type Schedule {
   claim @trimmed.days.size <= @rematched.days.size
   claim @trimmed.days.size <= @old_plan.days.size
 
+  // The floor on empty driving is true, and the new plan meets it.
+  claim is_fair(@table, @valuation)
+    and empty_driving(@table, @trimmed.days) == floor_for(@valuation, @trimmed.days.size)
+
+  // Trimming never adds empty driving.
+  claim empty_driving(@table, @trimmed.days) <= empty_driving(@table, @rematched.days)
+
 // Nobody could have done with fewer buses.
 pub proof fn fleet_is_smallest(schedule: Schedule, rival: Plan) {
   require is_workable(schedule.table, rival)
   claim schedule.trimmed.days.size <= rival.days.size
 
   no_plan_beats(schedule.table, schedule.bound, rival)
+}
+
+// Nor could they have driven empty for less time, without more buses.
+pub proof fn empty_driving_is_least(schedule: Schedule, rival: Plan) {
+  require is_workable(schedule.table, rival), rival.days.size <= schedule.trimmed.days.size
+  claim empty_driving(schedule.table, schedule.trimmed.days)
+    <= empty_driving(schedule.table, rival.days)
+
+  fleet_is_smallest(schedule, rival)
+  no_plan_drives_less(schedule.table, schedule.valuation, rival)
 }
 
 // Only a bug, here or in the Go code, can cause this.
@@ -51,7 +71,10 @@ pub fn Schedule.make(table: Timetable) -> Schedule {
 
   // The searches infer most connections from an earlier one, so the old test has the last word.
   if not Legacy.accepts(service, trimmed.days) { fail FailedCheck {} }
-  Schedule.checked(table, old_plan, rematched, trimmed) else fail FailedCheck {}
+  if not trimmed.passes_check(table) { fail FailedCheck {} }
+
+  valuation = appraise.valuation_for(table, connections, trimmed) else fail FailedCheck {}
+  Schedule.checked(table, old_plan, rematched, trimmed, valuation) else fail FailedCheck {}
 }
 
 fn Schedule.checked(
@@ -59,15 +82,19 @@ fn Schedule.checked(
   old_plan: Plan,
   rematched: Rematched,
   trimmed: Plan,
+  valuation: Valuation,
 ) -> Schedule? {
-  proved require is_workable(table, old_plan)
+  proved require is_workable(table, old_plan), is_workable(table, trimmed)
   claim if result is some(schedule) { identical(schedule.table, table) }
 
   bound = rematched.bound
-  if not (rematched.plan.passes_check(table) and trimmed.passes_check(table)) { return none }
-  if not bound.passes_check(table) or trimmed.fleet() != bound.fewest_buses() { return none }
+  fleet = trimmed.fleet()
+  if not rematched.plan.passes_check(table) or rematched.plan.fleet() != fleet { return none }
+  if not bound.passes_check(table) or fleet != bound.fewest_buses() { return none }
+  if not valuation.passes_check(table) { return none }
+  if trimmed.empty_minutes(table) != valuation.least_empty_minutes(fleet) { return none }
 
   proof no_plan_beats(table, bound, old_plan)
-  proof no_plan_beats(table, bound, rematched.plan)
-  Schedule { table, old_plan, rematched: rematched.plan, trimmed, bound }
+  proof no_plan_drives_less(table, valuation, rematched.plan)
+  Schedule { table, old_plan, rematched: rematched.plan, trimmed, bound, valuation }
 }

@@ -40,6 +40,11 @@ test "if the Go code invents a connection, the plan is refused" {
   expect Schedule.make(table) fails FailedCheck {}
 }
 
+test "if the Go code hides only a shorter drive, the wasteful plan is refused" {
+  Legacy.earliest_followers.answer_next([[2], [3], [], []])
+  expect Schedule.make(samples.crossing()) fails FailedCheck {}
+}
+
 test "a plan that the old test rejects is refused" {
   Legacy.accepts.answer_next(false)
   expect Schedule.make(samples.greedy_trap()) fails FailedCheck {}

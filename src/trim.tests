@@ -8,8 +8,7 @@ fn trim(table: Timetable, fleet: Int) -> Plan {
 }
 
 test "two buses don't pass each other empty" {
-  var table = samples.greedy_trap()
-  table.empty_runs[(2, 1)] = 10  // Now Harbor to Market is listed too.
+  table = samples.crossing()
   expect Plan { days: [[0, 2], [1, 3]] }.empty_minutes(table) == 20
   expect trim(table, 2).days == [[0, 3], [1, 2]]
 }

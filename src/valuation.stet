@@ -162,17 +162,21 @@ fn lowest(points: [Point]) -> List<Size> {
   found
 }
 
+// The worth that the trips use up, less what this many new buses supply.
+pub spec fn floor_for(valuation: Valuation, fleet: Int) -> Int {
+  valuation.worths.sum(worth => worth.at_start - worth.at_end) - valuation.new_bus * fleet
+}
+
 // The fewest minutes that a fleet of this size can drive empty for.
 pub fn Valuation.least_empty_minutes(self, fleet: Size) -> Int {
-  claim result == @worths.sum(worth => worth.at_start - worth.at_end) - @new_bus * fleet
+  claim result == floor_for(self, fleet)
 
   @worths.sum(worth => worth.at_start - worth.at_end) - @new_bus * fleet
 }
 
 pub proof fn no_plan_drives_less(table: Timetable, valuation: Valuation, plan: Plan) {
   require is_fair(table, valuation), is_workable(table, plan)
-  claim empty_driving(table, plan.days) + valuation.new_bus * plan.days.size
-    >= valuation.worths.sum(worth => worth.at_start - worth.at_end)
+  claim empty_driving(table, plan.days) >= floor_for(valuation, plan.days.size)
 
   days_are_supplied(table, valuation, plan.days)
   runs_each_once(table, plan)
