@@ -1,8 +1,20 @@
 // Times as timetables write them. The hours go past 24 for trips after midnight.
 import ./timetable { Minutes }
 
-// Reads H:MM or HH:MM.
+// Whether `text` is this time as H:MM or HH:MM.
+pub spec fn spells(text: [u8], time: Int) -> Bool {
+  if not (4 <= text.size <= 5) { return false }
+  hours = text[..text.size - 3]
+  minutes = text[text.size - 2..]
+  text[text.size - 3] == ':'
+    and (every byte in hours + minutes { byte is '0'..='9' })
+    and value_of_digits(minutes, 10) < 60
+    and time == 60 * value_of_digits(hours, 10) + value_of_digits(minutes, 10)
+}
+
 pub fn parse(text: Str) -> Minutes? {
+  claim if result is some(time) { spells(text, time) and time < 100 * 60 }
+
   (hour_digits, some(minute_digits)) = text.cut(':') else return none
   if hour_digits.size > 2 or minute_digits.size != 2 { return none }
   hours = try hour_digits.parse_digits(10)
@@ -11,7 +23,11 @@ pub fn parse(text: Str) -> Minutes? {
   Minutes.of(hours * 60 + minutes)
 }
 
-pub fn format(time: Minutes) -> Text { "{(time / 60).zero_pad(2)}:{(time % 60).zero_pad(2)}" }
+pub fn format(time: Minutes) -> Text {
+  claim if time < 100 * 60 { spells(result, time) }
+
+  "{(time / 60).zero_pad(2)}:{(time % 60).zero_pad(2)}"
+}
 
 expect parse("6:05") == 365
 expect format(365) == "06:05"
