@@ -32,71 +32,180 @@ BadLine is Shown {
   }
 }
 
+// A file's cells, as the csv library's specification finds them. Row 0 is the header.
+pub spec fn sheet_of(text: [u8]) -> List<List<List<u8>>> {
+  opaque
+  csv.table_of(csv.without_bom(text, true), ',')
+}
+
+// What a row has in the column with this name, without the spaces around it.
+pub spec fn value_at(text: [u8], row: Int, column: [u8]) -> [u8] {
+  opaque
+  header = sheet_of(text).first() else return []
+  cells = sheet_of(text).get(row) else return []
+  at = header.find_where(name => name == column) else return []
+  (cells.get(at) else []).trim()
+}
+
+pub spec fn names_stop(stops: [Text], stop: Stop, name: [u8]) -> Bool {
+  stop < stops.size and stops[stop] == name
+}
+
+pub spec fn are_distinct(stops: [Text]) -> Bool {
+  every later in 0..stops.size {
+    every earlier in 0..later { stops[earlier] != stops[later] }
+  }
+}
+
+pub spec fn lists_trip(text: [u8], row: Int, stops: [Text], trip: Trip) -> Bool {
+  trip.id == value_at(text, row, "trip")
+    and names_stop(stops, trip.from, value_at(text, row, "from"))
+    and names_stop(stops, trip.to, value_at(text, row, "to"))
+    and clock.spells(value_at(text, row, "departs"), trip.departs)
+    and clock.spells(value_at(text, row, "arrives"), trip.arrives)
+    and trip.arrives < 100 * 60
+}
+
+// The trips are the file's rows, in order. No two trips share a name, and nor do two stops.
+pub spec fn lists_trips(text: [u8], stops: [Text], trips: [Trip]) -> Bool {
+  sheet_of(text).size == 1 + trips.size
+    and (every at, trip in trips { lists_trip(text, at + 1, stops, trip) })
+    and (every later in 0..trips.size {
+      every earlier in 0..later { trips[earlier].id != trips[later].id }
+    })
+    and are_distinct(stops)
+}
+
 // Returns a timetable that has no empty runs yet.
 pub fn read_trips(text: Str, recovery: Minutes) -> Timetable {
-  var stops = Map<Text, Stop>(), ids = Set<Text>(), trips = List<Trip>()
-  each_row(text, ["trip", "from", "departs", "to", "arrives"], row => {
-    id = cell(row, "trip")
-    if ids.has(id) { fail BadLine { line: row.line, problem: :repeated_trip(id) } }
+  claim if succeeds {
+    lists_trips(text, result.stops, result.trips) and result.recovery == recovery
+  }
+
+  var stops = StopNumbers {}, ids = Set<Text>(), trips = List<Trip>()
+  var rows = Rows.open(text, ["trip", "from", "departs", "to", "arrives"])
+  while rows.next() {
+    invariant rows.text == text and rows.number == trips.size
+    invariant every at, trip in trips { lists_trip(text, at + 1, stops.names, trip) }
+    invariant every trip in trips { ids.has(trip.id) }
+    invariant every later in 0..trips.size {
+      every earlier in 0..later { trips[earlier].id != trips[later].id }
+    }
+
+    id = rows.cell("trip")
+    if ids.has(id) { fail rows.refusal(:repeated_trip(id)) }
     ids.add(id)
 
-    departs = time_cell(row, "departs")
-    arrives = time_cell(row, "arrives")
-    if arrives <= departs { fail BadLine { line: row.line, problem: :takes_no_time } }
+    departs = rows.time_cell("departs")
+    arrives = rows.time_cell("arrives")
+    if arrives <= departs { fail rows.refusal(:takes_no_time) }
 
-    from = number_stop(edit stops, cell(row, "from"))
-    to = number_stop(edit stops, cell(row, "to"))
+    from = stops.number(rows.cell("from"))
+    to = stops.number(rows.cell("to"))
     trips.push(Trip { id, from, departs, to, arrives })
-  })
+  }
 
-  Timetable { stops: stops.keys(), trips, empty_runs: Map(), recovery }
+  Timetable { stops: stops.names, trips, empty_runs: Map(), recovery }
 }
 
 // Leaves out runs to or from a stop that isn't in `stops`, so one file can serve many timetables.
 pub fn read_empty_runs(text: Str, stops: [Text]) -> Map<(Stop, Stop), Minutes> {
-  var numbers = Map<Text, Stop>(), runs = Map<(Stop, Stop), Minutes>()
-  for name in stops { _ = number_stop(edit numbers, name) }
+  var numbers = StopNumbers {}, runs = Map<(Stop, Stop), Minutes>()
+  for name in stops { _ = numbers.number(name) }
 
-  each_row(text, ["from", "to", "minutes"], row => {
-    from = number_stop(edit numbers, cell(row, "from"))
-    to = number_stop(edit numbers, cell(row, "to"))
-    if runs.has((from, to)) { fail BadLine { line: row.line, problem: :repeated_run } }
-    runs[(from, to)] = parse_minutes(cell(row, "minutes"))
-      else fail BadLine { line: row.line, problem: :not_minutes }
-  })
+  var rows = Rows.open(text, ["from", "to", "minutes"])
+  while rows.next() {
+    from = numbers.number(rows.cell("from"))
+    to = numbers.number(rows.cell("to"))
+    if runs.has((from, to)) { fail rows.refusal(:repeated_run) }
+    runs[(from, to)] = parse_minutes(rows.cell("minutes")) else fail rows.refusal(:not_minutes)
+  }
 
   runs.retain((leg, _) => leg.0 < stops.size and leg.1 < stops.size)
   runs
 }
 
-fn number_stop(edit numbers: Map<Text, Stop>, name: Str) -> Stop {
-  unused = numbers.size
-  numbers.get_or_insert(name, unused)
-}
-
 fn parse_minutes(text: Str) -> Minutes? { Minutes.of(try text.parse_digits(10)) }
 
-fn each_row(text: Str, columns: [Str], visit: fn(csv.Reader) fails BadLine) {
-  var rows = csv.named_reader(text, ',') catch e { fail not_csv(e) }
+// Numbers stops in the order that they're first named.
+type StopNumbers { names: List<Text> = [], by_name: Map<Text, Stop> = Map() }
+  claim every name, stop in @by_name { names_stop(@names, stop, name) }
+  claim every stop, name in @names { @by_name.get(name) == stop }
+
+fn StopNumbers.number(edit self, name: Str) -> Stop {
+  claim names_stop(@names, result, name)
+  claim @names == if (old @names).has(name) { old @names } else { old @names + [name] }
+
+  if @by_name.get(name) is some(stop) { return stop }
+  @by_name[name] = @names.size
+  @names.push(name)
+  @names.size - 1
+}
+
+// A file that's read a row at a time. `number` is the current row of its sheet.
+type Rows { reader: csv.Reader, text: ProofOnly<List<u8>>, number: Size }
+  claim @reader.separator_byte() == ',' and not @reader.is_exact()
+  claim @number < sheet_of(@text).size
+  claim has_cells(@reader.names, sheet_of(@text)[0])
+  claim if not @reader.has_failed() {
+    csv.table_of(@reader.remaining(), ',') == sheet_of(@text)[@number + 1..]
+      and (@number == 0 or has_cells(@reader.row, sheet_of(@text)[@number]))
+  }
+
+spec fn has_cells(row: [Text], cells: [List<u8>]) -> Bool {
+  row.size == cells.size and every at in 0..row.size { row[at] == cells[at] }
+}
+
+fn Rows.open(text: Str, columns: [Str]) -> Rows {
+  require columns.size > 0
+  claim if succeeds { result.text == text and result.number == 0 }
+
+  reader = csv.named_reader(text, ',') catch e { fail not_csv(e) }
   for column in columns {
-    if not rows.names.has(column) {
-      fail BadLine { line: rows.line, problem: :no_column(column) }
+    if not reader.names.has(column) {
+      fail BadLine { line: reader.line, problem: :no_column(column) }
     }
   }
 
-  while (rows.next() catch e { fail not_csv(e) }) { visit(rows) }
+  prove reader.names.has(columns[0])
+  proof csv.table_splits_at_first_record(reader.names, csv.without_bom(text, true), ',')
+  Rows { reader, text: proof_only(text.bytes), number: 0 }
+}
+
+// Returns false if there are no more rows.
+fn Rows.next(edit self) -> Bool {
+  claim @text == old @text
+  claim if succeeds {
+    @number == old @number + Int(result) and not @reader.has_failed()
+  }
+
+  claim if succeeds and not result { sheet_of(@text).size == @number + 1 }
+
+  has_row = @reader.next() catch e { fail not_csv(e) }
+  if has_row { @number += 1 }
+  has_row
 }
 
 fn not_csv(error: csv.ParseError) -> BadLine {
   BadLine { line: error.line, problem: :not_csv(error.kind) }
 }
 
-fn cell(row: csv.Reader, column: Str) -> Text {
-  text = (row.get(column) else panic("each_row has checked the columns")).trim()
-  if text.is_empty() { fail BadLine { line: row.line, problem: :blank(column) } }
+fn Rows.refusal(self, take problem: Problem) -> BadLine { BadLine { line: @reader.line, problem } }
+
+fn Rows.cell(self, column: Str) -> Text {
+  proved require @number > 0 and not @reader.has_failed()
+  claim if succeeds { result == value_at(@text, @number, column) }
+
+  text = (@reader.get(column) else panic("Rows.open has checked the columns")).trim()
+  if text.is_empty() { fail @refusal(:blank(column)) }
   text
 }
 
-fn time_cell(row: csv.Reader, column: Str) -> Minutes {
-  clock.parse(cell(row, column)) else fail BadLine { line: row.line, problem: :not_a_time(column) }
+fn Rows.time_cell(self, column: Str) -> Minutes {
+  proved require @number > 0 and not @reader.has_failed()
+  claim if succeeds {
+    clock.spells(value_at(@text, @number, column), result) and result < 100 * 60
+  }
+
+  clock.parse(@cell(column)) else fail @refusal(:not_a_time(column))
 }

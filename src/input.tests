@@ -1,3 +1,5 @@
+import ./samples
+
 const trips_header = "trip,from,departs,to,arrives\n"
 
 fn refusal(attempt: fn() fails BadLine) -> BadLine? {
@@ -13,6 +15,32 @@ test "trips are read by their columns' names, whatever else the file has" {
 
   expect table.stops == ["Mill, east", "Quay"] and table.recovery == 5
   expect table.trips == [Trip { id: "N1", from: 0, departs: 1420, to: 1, arrives: 1450 }]
+}
+
+// The claims only cover files that are accepted.
+test "any timetable is accepted, and reads back as it was written" (seed: u64, trip_count: u8) {
+  table = samples.drawn(seed, trip_count)
+  names = table.stops.map(stop => "\"{stop}\",\né")
+  var trips = csv.Writer.for_programs(','), runs = csv.Writer.for_programs(',')
+  trips.write_row(["arrives", "to", "note", "trip", "from", "departs"])
+  for trip in table.trips {
+    (departs, arrives) = (clock.format(trip.departs), clock.format(trip.arrives))
+    trips.write_row([arrives, names[trip.to], "", trip.id, " {names[trip.from]} ", departs])
+  }
+
+  runs.write_row(["minutes", "to", "from"])
+  for (from, to), minutes in table.empty_runs {
+    runs.write_row(["{minutes}", names[to], names[from]])
+  }
+
+  found = read_trips(trips.take_text(), 0)
+  expect found.trips.map(trip => named(trip, found.stops))
+    == table.trips.map(trip => named(trip, names))
+  expect read_empty_runs(runs.take_text(), names) == table.empty_runs
+}
+
+fn named(trip: Trip, stops: [Text]) -> (Text, Text, Int, Text, Int) {
+  (trip.id, stops[trip.from], trip.departs, stops[trip.to], trip.arrives)
 }
 
 test "a bad trip is refused with its line" {
