@@ -108,17 +108,54 @@ pub fn read_trips(text: Str, recovery: Minutes) -> Timetable {
   Timetable { stops: stops.names, trips, empty_runs: Map(), recovery }
 }
 
+pub spec fn lists_run(text: [u8], row: Int, stops: [Text], leg: (Stop, Stop)) -> Bool {
+  names_stop(stops, leg.0, value_at(text, row, "from"))
+    and names_stop(stops, leg.1, value_at(text, row, "to"))
+}
+
+pub spec fn has_minutes(text: [u8], row: Int, minutes: Minutes?) -> Bool {
+  minutes is some(number) and value_at(text, row, "minutes").parse_digits(10) == number
+}
+
+// The runs are just those that the file lists between these stops, with the minutes that it gives.
+pub spec fn lists_runs(text: [u8], stops: [Text], runs: Map<(Stop, Stop), Minutes>) -> Bool {
+  (every leg, _ in runs {
+    any row in 1..sheet_of(text).size { lists_run(text, row, stops, leg) }
+  })
+    and every row in 1..sheet_of(text).size {
+      every leg: (Stop, Stop) {
+        if lists_run(text, row, stops, leg) { has_minutes(text, row, runs.get(leg)) }
+      }
+    }
+}
+
 // Leaves out runs to or from a stop that isn't in `stops`, so one file can serve many timetables.
 pub fn read_empty_runs(text: Str, stops: [Text]) -> Map<(Stop, Stop), Minutes> {
+  claim if succeeds and are_distinct(stops) { lists_runs(text, stops, result) }
+
   var numbers = StopNumbers {}, runs = Map<(Stop, Stop), Minutes>()
-  for name in stops { _ = numbers.number(name) }
+  for at, name in stops {
+    invariant if are_distinct(stops) { numbers.names == stops[..at] }
+
+    _ = numbers.number(name)
+  }
 
   var rows = Rows.open(text, ["from", "to", "minutes"])
+  spec var legs = List<(Stop, Stop)>()
   while rows.next() {
+    invariant rows.text == text
+    invariant if are_distinct(stops) { stops.is_prefix_of(numbers.names) }
+    invariant legs.size == rows.number
+    invariant every leg, _ in runs { legs.has(leg) }
+    invariant every at, leg in legs {
+      lists_run(text, at + 1, numbers.names, leg) and has_minutes(text, at + 1, runs.get(leg))
+    }
+
     from = numbers.number(rows.cell("from"))
     to = numbers.number(rows.cell("to"))
     if runs.has((from, to)) { fail rows.refusal(:repeated_run) }
     runs[(from, to)] = parse_minutes(rows.cell("minutes")) else fail rows.refusal(:not_minutes)
+    spec legs = legs + [(from, to)]
   }
 
   runs.retain((leg, _) => leg.0 < stops.size and leg.1 < stops.size)
