@@ -1,5 +1,5 @@
 // Times as timetables write them. The hours go past 24 for trips after midnight.
-import ./timetable { Minutes }
+import ./timetable { Time }
 
 // Whether `text` is this time as H:MM or HH:MM.
 pub spec fn spells(text: [u8], time: Int) -> Bool {
@@ -12,19 +12,19 @@ pub spec fn spells(text: [u8], time: Int) -> Bool {
     and time == 60 * value_of_digits(hours, 10) + value_of_digits(minutes, 10)
 }
 
-pub fn parse(text: Str) -> Minutes? {
-  claim if result is some(time) { spells(text, time) and time < 100 * 60 }
+pub fn parse(text: Str) -> Time? {
+  claim if result is some(time) { spells(text, time) }
 
   (hour_digits, some(minute_digits)) = text.cut(':') else return none
   if hour_digits.size > 2 or minute_digits.size != 2 { return none }
   hours = try hour_digits.parse_digits(10)
   minutes = try minute_digits.parse_digits(10)
   if minutes >= 60 { return none }
-  Minutes.of(hours * 60 + minutes)
+  Time.of(hours * 60 + minutes)
 }
 
-pub fn format(time: Minutes) -> Text {
-  claim if time < 100 * 60 { spells(result, time) }
+pub fn format(time: Time) -> Text {
+  claim spells(result, time)
 
   "{(time / 60).zero_pad(2)}:{(time % 60).zero_pad(2)}"
 }

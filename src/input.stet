@@ -1,7 +1,7 @@
 // Reads a timetable from its two CSV files.
 import csv
 import ./clock
-import ./timetable { Minutes, Stop, Timetable, Trip }
+import ./timetable { Minutes, Stop, Time, Timetable, Trip }
 
 pub type Problem =
   | not_csv(csv.ErrorKind)
@@ -63,7 +63,6 @@ pub spec fn lists_trip(text: [u8], row: Int, stops: [Text], trip: Trip) -> Bool 
     and names_stop(stops, trip.to, value_at(text, row, "to"))
     and clock.spells(value_at(text, row, "departs"), trip.departs)
     and clock.spells(value_at(text, row, "arrives"), trip.arrives)
-    and trip.arrives < 100 * 60
 }
 
 // The trips are the file's rows, in order. No two trips share a name, and nor do two stops.
@@ -238,11 +237,9 @@ fn Rows.cell(self, column: Str) -> Text {
   text
 }
 
-fn Rows.time_cell(self, column: Str) -> Minutes {
+fn Rows.time_cell(self, column: Str) -> Time {
   proved require @number > 0 and not @reader.has_failed()
-  claim if succeeds {
-    clock.spells(value_at(@text, @number, column), result) and result < 100 * 60
-  }
+  claim if succeeds { clock.spells(value_at(@text, @number, column), result) }
 
   clock.parse(@cell(column)) else fail @refusal(:not_a_time(column))
 }

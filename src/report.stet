@@ -3,9 +3,10 @@ import printf
 import unicode
 import ./bound { Role }
 import ./clock
-import ./plan { Plan }
+import ./plan { Plan, is_workable }
+import ./roster { Span, Line }
 import ./schedule { Schedule }
-import ./timetable { Stop, Timetable, Trip }
+import ./timetable { Stop, Timetable }
 
 pub fn render(schedule: Schedule, shows_old_days: Bool) -> Text {
   table = schedule.table
@@ -79,40 +80,24 @@ fn unlisted_runs(table: Timetable) -> Text? {
 }
 
 fn days(table: Timetable, plan: Plan) -> Text {
-  var rows: List<List<Text>> = [["Bus", "Work", "Start", "From", "End", "To"]]
-  for index, day in plan.days {
-    if index > 0 { rows.push([]) }
-    bus = "{index + 1}"
-    for at, trip in day {
-      if at > 0 and empty_run_cells(table, day[at - 1], trip) is some(cells) {
-        rows.push([bus, "empty"] + cells)
-      }
+  proved require is_workable(table, plan)
 
-      rows.push([bus, "trip {table.trips[trip].id}"] + trip_cells(table, table.trips[trip]))
-    }
+  unicode.format_table(day_rows(table, roster.lines(table, plan)), [:right])
+}
+
+fn day_rows(table: Timetable, lines: [Line]) -> List<List<Text>> {
+  var rows: List<List<Text>> = [["Bus", "Work", "Start", "From", "End", "To"]]
+  for at, line in lines {
+    if at > 0 and line.bus != lines[at - 1].bus { rows.push([]) }
+    work: Text = if line.trip is some(trip) { "trip {table.trips[trip].id}" } else { "empty" }
+    rows.push(["{line.bus}", work] + span_cells(table, line.span))
   }
 
-  unicode.format_table(rows, [:right])
+  rows
 }
 
-fn trip_cells(table: Timetable, trip: Trip) -> List<Text> {
-  [
-    clock.format(trip.departs),
-    table.stops[trip.from],
-    clock.format(trip.arrives),
-    table.stops[trip.to],
-  ]
-}
-
-// The bus recovers first, and then drives. Returns none if it stays where it is.
-fn empty_run_cells(table: Timetable, first: Size, second: Size) -> List<Text>? {
-  from = table.trips[first].to
-  to = table.trips[second].from
-  minutes = table.empty_minutes_between(first, second)
-  if from == to and minutes == 0 { return none }
-
-  start = table.trips[first].arrives + table.recovery
-  [clock.format(start), table.stops[from], clock.format(start + minutes), table.stops[to]]
+fn span_cells(table: Timetable, span: Span) -> List<Text> {
+  [clock.format(span.start), table.stops[span.from], clock.format(span.end), table.stops[span.to]]
 }
 
 fn evidence(schedule: Schedule) -> Text {
@@ -122,7 +107,7 @@ fn evidence(schedule: Schedule) -> Text {
   var rows: List<List<Text>> = [["Role", "Trip", "Start", "From", "End", "To"]]
   for role in [Role.key, Role.bridge, Role.later] {
     for trip in order.filter(trip => roles[trip] == role) {
-      rows.push([role.name, table.trips[trip].id] + trip_cells(table, table.trips[trip]))
+      rows.push([role.name, table.trips[trip].id] + span_cells(table, Span.of(table.trips[trip])))
     }
   }
 

@@ -2,12 +2,14 @@
 
 pub type Minutes = Int where 0 <= it <= 4_294_967_295
 
+// Minutes since the service day began, up to the last time that HH:MM can spell.
+pub type Time = Int where 0 <= it < 100 * 60
+
 // An index into a timetable's `stops`.
 pub type Stop = Size
 
-// Its times are minutes since the service day began. A trip takes time, so no bus can loop back to
-// a trip that it has already run.
-pub data Trip { id: Text, from: Stop, departs: Minutes, to: Stop, arrives: Minutes }
+// A trip takes time, so no bus can loop back to a trip that it has already run.
+pub data Trip { id: Text, from: Stop, departs: Time, to: Stop, arrives: Time }
   where departs < arrives
 
 // Other modules refer to a trip by its index in `trips`.
