@@ -3,12 +3,21 @@ import printf
 import unicode
 import ./bound { Role }
 import ./clock
-import ./plan { Plan, is_workable }
+import ./plan { Plan, empty_driving, is_workable }
 import ./roster { Span, Line }
 import ./schedule { Schedule }
 import ./timetable { Stop, Timetable }
 
 pub fn render(schedule: Schedule, shows_old_days: Bool) -> Text {
+  // Each plan's days are under its own heading, and no section is left out.
+  claim if schedule.table.trips.size > 0 {
+    result.starts_with(comparison(schedule))
+      and result.contains("THE NEW PLAN\n" + days(schedule.table, schedule.trimmed))
+      and (not shows_old_days
+        or result.contains("THE OLD PLAN\n" + days(schedule.table, schedule.old_plan)))
+      and result.ends_with(evidence(schedule))
+  }
+
   table = schedule.table
   if table.trips.is_empty() { return "The timetable has no trips, so it needs no buses.\n" }
 
@@ -26,7 +35,23 @@ pub fn render(schedule: Schedule, shows_old_days: Bool) -> Text {
 fn count_buses(count: Int) -> Text { count.with_noun("bus", "buses") }
 fn count_minutes(count: Int) -> Text { count.with_noun("minute", "minutes") }
 
+// The cells give a plan's name, its buses, and the sum of its listed empty runs.
+spec fn shows_totals(cells: [Text], name: [u8], table: Timetable, plan: Plan) -> Bool {
+  cells.size == 3
+    and cells[0] == name
+    and cells[1] == signed_decimal(plan.days.size)
+    and cells[2] == signed_decimal(empty_driving(table, plan.days))
+}
+
 fn comparison(schedule: Schedule) -> Text {
+  claim any unicode.format_table(shown, _) returned text {
+    result.contains(text)
+      and shown.size == 4
+      and shows_totals(shown[1], "Old: first available bus", schedule.table, schedule.old_plan)
+      and shows_totals(shown[2], "Rematched", schedule.table, schedule.rematched)
+      and shows_totals(shown[3], "New: rematched and trimmed", schedule.table, schedule.trimmed)
+  }
+
   table = schedule.table
   rows: List<List<Text>> = [
     ["Plan", "Buses", "Empty minutes"],
@@ -55,6 +80,8 @@ fn comparison(schedule: Schedule) -> Text {
 }
 
 fn totals_row(name: Str, table: Timetable, plan: Plan) -> List<Text> {
+  claim shows_totals(result, name, table, plan)
+
   [name, "{plan.fleet()}", "{plan.empty_minutes(table)}"]
 }
 
@@ -79,24 +106,65 @@ fn unlisted_runs(table: Timetable) -> Text? {
     """
 }
 
+// The cells are those under Start, From, End and To.
+spec fn shows_span(cells: [Text], table: Timetable, span: Span) -> Bool {
+  cells.size == 4
+    and clock.spells(cells[0], span.start)
+    and table.stops.get(span.from) == cells[1]
+    and clock.spells(cells[2], span.end)
+    and table.stops.get(span.to) == cells[3]
+}
+
+spec fn shows_line(cells: [Text], table: Timetable, line: Line) -> Bool {
+  cells.size == 6
+    and cells[0] == signed_decimal(line.bus)
+    and shows_span(cells[2..], table, line.span)
+    and match line.trip {
+      some(trip) => trip < table.trips.size and cells[1] == "trip " + table.trips[trip].id
+      none => cells[1] == "empty"
+    }
+}
+
+// Apart from the header and blank rows, there's a row for each line, in order.
+spec fn shows_lines(rows: [List<Text>], table: Timetable, lines: [Line]) -> Bool {
+  filled = rows.filter(row => row.size > 0)
+  filled.size == 1 + lines.size
+    and every at, line in lines { shows_line(filled[at + 1], table, line) }
+}
+
 fn days(table: Timetable, plan: Plan) -> Text {
   proved require is_workable(table, plan)
+  claim any unicode.format_table(shown, _) returned text {
+    result == text and shows_lines(shown, table, roster.lines(table, plan))
+  }
 
   unicode.format_table(day_rows(table, roster.lines(table, plan)), [:right])
 }
 
 fn day_rows(table: Timetable, lines: [Line]) -> List<List<Text>> {
+  claim shows_lines(result, table, lines)
+
   var rows: List<List<Text>> = [["Bus", "Work", "Start", "From", "End", "To"]]
   for at, line in lines {
+    invariant shows_lines(rows, table, lines[..at])
+
     if at > 0 and line.bus != lines[at - 1].bus { rows.push([]) }
-    work: Text = if line.trip is some(trip) { "trip {table.trips[trip].id}" } else { "empty" }
-    rows.push(["{line.bus}", work] + span_cells(table, line.span))
+    rows.push(line_cells(table, line))
   }
 
   rows
 }
 
+fn line_cells(table: Timetable, line: Line) -> List<Text> {
+  claim shows_line(result, table, line)
+
+  work: Text = if line.trip is some(trip) { "trip {table.trips[trip].id}" } else { "empty" }
+  ["{line.bus}", work] + span_cells(table, line.span)
+}
+
 fn span_cells(table: Timetable, span: Span) -> List<Text> {
+  claim shows_span(result, table, span)
+
   [clock.format(span.start), table.stops[span.from], clock.format(span.end), table.stops[span.to]]
 }
 
