@@ -1,12 +1,12 @@
 // A schedule as the text that a planner reads.
 import printf
 import unicode
-import ./bound { Role }
+import ./bound { Bound, Role }
 import ./clock
 import ./plan { Plan, empty_driving, is_workable }
 import ./roster { Span, Line }
 import ./schedule { Schedule }
-import ./timetable { Stop, Timetable }
+import ./timetable { Stop, Timetable, Trip }
 
 pub fn render(schedule: Schedule, shows_old_days: Bool) -> Text {
   // Each plan's days are under its own heading, and no section is left out.
@@ -168,21 +168,77 @@ fn span_cells(table: Timetable, span: Span) -> List<Text> {
   [clock.format(span.start), table.stops[span.from], clock.format(span.end), table.stops[span.to]]
 }
 
+// Each trip that has a part in the bound is listed once, and no other is.
+spec fn lists_roles(trips: [Size], roles: [Role]) -> Bool {
+  (every trip in trips { trip < roles.size })
+    and every trip, role in roles { trips.count_of(trip) == Int(role != :other) }
+}
+
+spec fn shows_role(cells: [Text], table: Timetable, role: Role, trip: Trip) -> Bool {
+  cells.size == 6
+    and cells[0] == role.name
+    and cells[1] == trip.id
+    and shows_span(cells[2..], table, Span {
+      start: trip.departs,
+      from: trip.from,
+      end: trip.arrives,
+      to: trip.to,
+    })
+}
+
+// After the header, there's a row for each of `trips`, in order.
+spec fn shows_roles(rows: [List<Text>], table: Timetable, roles: [Role], trips: [Size]) -> Bool {
+  rows.size == 1 + trips.size and every at, trip in trips {
+    trip < roles.size
+      and trip < table.trips.size
+      and shows_role(rows[at + 1], table, roles[trip], table.trips[trip])
+  }
+}
+
 fn evidence(schedule: Schedule) -> Text {
-  table = schedule.table
-  roles = schedule.bound.roles
-  order = table.departure_order()
-  var rows: List<List<Text>> = [["Role", "Trip", "Start", "From", "End", "To"]]
-  for role in [Role.key, Role.bridge, Role.later] {
-    for trip in order.filter(trip => roles[trip] == role) {
-      rows.push([role.name, table.trips[trip].id] + span_cells(table, Span.of(table.trips[trip])))
+  claim any unicode.format_table(shown, _) returned text {
+    result.ends_with(text) and any trips_by_role(_, _) returned trips {
+      lists_roles(trips, schedule.bound.roles)
+        and shows_roles(shown, schedule.table, schedule.bound.roles, trips)
     }
   }
 
+  roles = schedule.bound.roles
+  rows = role_rows(schedule.table, roles, trips_by_role(schedule.table, roles))
+  "WHY FEWER BUSES CAN'T DO IT\n{argument(schedule.bound)}\n\n{unicode.format_table(rows, [])}"
+}
+
+fn trips_by_role(table: Timetable, roles: [Role]) -> List<Size> {
+  proved require roles.size == table.trips.size
+  claim lists_roles(result, roles)
+
+  order = table.departure_order()
+  order.filter(trip => roles[trip] == :key)
+    + order.filter(trip => roles[trip] == :bridge)
+    + order.filter(trip => roles[trip] == :later)
+}
+
+fn role_rows(table: Timetable, roles: [Role], trips: [Size]) -> List<List<Text>> {
+  claim shows_roles(result, table, roles, trips)
+
+  var rows: List<List<Text>> = [["Role", "Trip", "Start", "From", "End", "To"]]
+  for at, trip in trips {
+    invariant shows_roles(rows, table, roles, trips[..at])
+
+    rows.push(
+      [roles[trip].name, table.trips[trip].id] + span_cells(table, Span.of(table.trips[trip]))
+    )
+  }
+
+  rows
+}
+
+fn argument(bound: Bound) -> Text {
+  roles = bound.roles
   keys = roles.count(role => role == :key).with_noun("key trip", "key trips")
   bridges = roles.count(role => role == :bridge)
-  fewest = count_buses(schedule.bound.fewest_buses())
-  argument = if bridges == 0 {
+  fewest = count_buses(bound.fewest_buses())
+  if bridges == 0 {
     """
       Check that only a later trip can follow a key trip or a later trip.
       So no bus can run two key trips. With {keys}, that takes at least {fewest}.
@@ -194,6 +250,4 @@ fn evidence(schedule: Schedule) -> Text {
       With {keys} and {bridges.with_noun("bridge", "bridges")}, that takes at least {fewest}.
       """
   }
-
-  "WHY FEWER BUSES CAN'T DO IT\n{argument}\n\n{unicode.format_table(rows, [])}"
 }

@@ -54,6 +54,9 @@ pub fn Timetable.allows(self, first: Trip, second: Trip) -> Bool {
 
 // The trips' indexes in order of departure. Trips that leave together keep the file's order.
 pub fn Timetable.departure_order(self) -> List<Size> {
+  claim every trip in result { trip < @trips.size }
+  claim every trip in 0..@trips.size { result.count_of(trip) == 1 }
+
   var order = List<Size>()
   for trip in 0..@trips.size { order.push(trip) }
   order.sort_by_int(trip => @trips[trip].departs)
