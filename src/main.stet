@@ -26,6 +26,18 @@ fn read_file<T: Owned>(file: cli.File, parse: fn(Str) -> T fails input.BadLine) 
 }
 
 fn read_timetable(options: Options) -> Timetable {
+  // The timetable is what the two files and the command line say.
+  claim if succeeds {
+    result.recovery == options.recovery
+      and (any io.read_text(path, _) returned contents {
+        path == options.trips.path() and input.lists_trips(contents, result.stops, result.trips)
+      })
+      and any io.read_text(path, _) returned contents {
+        path == options.empty_runs.path()
+          and input.lists_runs(contents, result.stops, result.empty_runs)
+      }
+  }
+
   var table = read_file(options.trips, text => input.read_trips(text, options.recovery))
   empty_runs = read_file(options.empty_runs, text => input.read_empty_runs(text, table.stops))
   table.empty_runs = empty_runs
@@ -33,6 +45,28 @@ fn read_timetable(options: Options) -> Timetable {
 }
 
 fn main() -> u8 {
+  // All that's written is the report on a checked schedule, for the timetable that was asked for.
+  claim before io.write_stdout(printed) {
+    any cli.read<Options>(_, _, _, _, _) returned asked {
+      any read_timetable(given) returned timetable {
+        any report.render(shown, shows_old_days) returned text {
+          identical(given, asked)
+            and identical(shown.table, timetable)
+            and shows_old_days == asked.old_days
+            and printed == text
+        }
+      }
+    }
+  }
+
+  claim io.write_stdout.calls.size <= 1
+
+  // The last two print help.
+  claim never uses Stdout except [io.write_stdout, cli.read, cli.report]
+
+  // It succeeds just when the whole report was written.
+  claim if io.write_stdout returned _ { result == 0 } else { result != 0 or cli.report called }
+
   options = cli.read<Options>("fewer-buses") catch e { return cli.report(e) }
   table = read_timetable(options) catch e { return io.report(2, "fewer-buses: {e.message}") }
   schedule = Schedule.make(table) catch _ {

@@ -1,5 +1,6 @@
 // These tests run the real main, and the real Go code, on a simulated machine.
-import server/scenarios { CommandResult, run_command, write_file }
+import server/scenarios { CommandResult, run_command, start_command, write_file }
+import ./legacy { Legacy }
 
 const example_trips: [u8] = embed "../example/trips.csv"
 const example_runs: [u8] = embed "../example/empty-runs.csv"
@@ -44,6 +45,49 @@ test "bad input is refused, and no plan is printed" with scenarios {
     write_file("runs", "from,to,minutes\nMarket,Harbor,10\nHarbor,Market,soon\n")
     expect run_command("trips runs --recovery 5")
       == refusal("runs: line 3: minutes isn't a whole number from 0 to 4294967295")
+  })
+}
+
+test "each mistake in a row is explained" with scenarios {
+  (row, reason) = each(
+    ("a,X,7:00,Y,7:30", "trip a is listed twice"),
+    ("b,X,7:00, ,7:30", "\"to\" is blank"),
+    ("b,X,7am,Y,7:30", "\"departs\" isn't a time such as 06:30 or 25:10"),
+    ("b,X,23:50,Y,0:10", "a trip has to arrive after it departs (write 00:10 at night as 24:10)"),
+  )
+
+  with_example(() => {
+    write_file("trips", "trip,from,departs,to,arrives\na,X,6:00,Y,6:30\n{row}\n")
+    expect run_command("trips runs --recovery 5") == refusal("trips: line 3: {reason}")
+  })
+}
+
+test "a plan that fails its checks isn't printed" with scenarios {
+  Legacy.accepts.answer_next(false)
+  with_example(() => {
+    expect run_command("trips runs --recovery 5") == CommandResult {
+      exit_code: 3,
+      stderr: "fewer-buses: the plan failed its checks, which is a bug in this program\n",
+    }
+  })
+}
+
+test "lost output isn't taken for success" with scenarios {
+  with_example(() => {
+    command = start_command("trips runs --recovery 5", has_piped_output: true)
+    command.close_output()
+    expect command.wait_for_exit(1s) == 1
+  })
+}
+
+test "the last minute of the day can be reached by an empty run" with scenarios {
+  with_example(() => {
+    write_file("trips", "trip,from,departs,to,arrives\na,X,0:00,Y,0:01\nb,X,99:58,Y,99:59\n")
+    write_file("runs", "from,to,minutes\nY,X,5992\n")
+    printed = run_command("trips runs --recovery 5").stdout
+    expect printed.contains(
+      "  1  empty   00:06  Y     99:58  X\n  1  trip b  99:58  X     99:59  Y\n"
+    )
   })
 }
 
