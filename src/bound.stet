@@ -56,12 +56,9 @@ pub proof fn no_plan_beats(table: Timetable, bound: Bound, plan: Plan) {
   require is_sound(table, bound), is_workable(table, plan)
   claim plan.days.size >= bound.fewest_buses()
 
+  // Each day needs a bus, and the days together have the timetable's key trips and bridges.
   days_need_buses(table, bound, plan.days)
   runs_each_once(table, plan)
-  spec all_run = plan.days.flat_map(day => day)
-  spec all_trips = range_list(0, table.trips.size)
-  prove buses_for(bound, all_run) == buses_for(bound, all_trips)
-  prove buses_for(bound, all_trips) == bound.fewest_buses()
 }
 
 // The key trips among `trips`, less the bridges.

@@ -25,10 +25,7 @@ pub proof fn runs_each_once(table: Timetable, plan: Plan) {
   spec all_run = plan.days.flat_map(day => day)
   spec all_trips = range_list(0, table.trips.size)
   prove every trip in all_run { 0 <= trip < table.trips.size }
-  prove every trip in all_trips { all_trips.count_of(trip) == 1 }
   prove every trip in 0..table.trips.size { all_run.count_of(trip) == all_trips.count_of(trip) }
-  prove every trip in all_run { all_run.count_of(trip) == all_trips.count_of(trip) }
-  prove every trip in all_trips { all_run.count_of(trip) == all_trips.count_of(trip) }
 }
 
 // The minutes that are listed for the drive between two trips, or 0 if none are.

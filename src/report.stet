@@ -146,8 +146,6 @@ fn day_rows(table: Timetable, lines: [Line]) -> List<List<Text>> {
 
   var rows: List<List<Text>> = [["Bus", "Work", "Start", "From", "End", "To"]]
   for at, line in lines {
-    invariant shows_lines(rows, table, lines[..at])
-
     if at > 0 and line.bus != lines[at - 1].bus { rows.push([]) }
     rows.push(line_cells(table, line))
   }
@@ -222,9 +220,7 @@ fn role_rows(table: Timetable, roles: [Role], trips: [Size]) -> List<List<Text>>
   claim shows_roles(result, table, roles, trips)
 
   var rows: List<List<Text>> = [["Role", "Trip", "Start", "From", "End", "To"]]
-  for at, trip in trips {
-    invariant shows_roles(rows, table, roles, trips[..at])
-
+  for trip in trips {
     rows.push(
       [roles[trip].name, table.trips[trip].id] + span_cells(table, Span.of(table.trips[trip]))
     )

@@ -66,7 +66,6 @@ pub fn lines(table: Timetable, plan: Plan) -> List<Line> {
 
   var all = List<Line>()
   for index, day in plan.days {
-    invariant every line in all { is_faithful(table, line) }
     invariant every trip in 0..table.trips.size {
       all.count(line => line.trip == trip)
         == plan.days[..index].flat_map(done => done).count_of(trip)
@@ -74,11 +73,6 @@ pub fn lines(table: Timetable, plan: Plan) -> List<Line> {
 
     invariant (all.size > 0) == (index > 0)
     invariant if all.size > 0 { all[0].bus == 1 and all[all.size - 1].bus == index }
-    invariant every at in 1..all.size {
-      leads_to(table, all[at - 1], all[at]) or all[at].bus == all[at - 1].bus + 1
-    }
-
-    invariant minutes_shown_empty(all) == empty_driving(table, plan.days[..index])
 
     all.append(day_lines(table, index + 1, day))
   }

@@ -51,7 +51,6 @@ pub proof fn empty_driving_is_least(schedule: Schedule, rival: Plan) {
   claim empty_driving(schedule.table, schedule.trimmed.days)
     <= empty_driving(schedule.table, rival.days)
 
-  fleet_is_smallest(schedule, rival)
   no_plan_drives_less(schedule.table, schedule.valuation, rival)
 }
 

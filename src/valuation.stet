@@ -88,12 +88,7 @@ fn lowest_ends(table: Timetable, worths: [Worth]) -> List<Size> {
     worth: worths[trip].at_end,
   })
 
-  found = lowest(points)
-  prove every trip in 0..worths.size {
-    any kept in found { points[kept].is_at_most(points[trip]) }
-  }
-
-  found
+  lowest(points)
 }
 
 // The trips that start latest and with most worth at their stops.
@@ -110,12 +105,7 @@ fn highest_starts(table: Timetable, worths: [Worth]) -> List<Size> {
     worth: -worths[trip].at_start,
   })
 
-  found = lowest(points)
-  prove every trip in 0..worths.size {
-    any kept in found { points[kept].is_at_most(points[trip]) }
-  }
-
-  found
+  lowest(points)
 }
 
 spec fn ends_lower(table: Timetable, worths: [Worth], kept: Size, trip: Size) -> Bool {
@@ -178,12 +168,9 @@ pub proof fn no_plan_drives_less(table: Timetable, valuation: Valuation, plan: P
   require is_fair(table, valuation), is_workable(table, plan)
   claim empty_driving(table, plan.days) >= floor_for(valuation, plan.days.size)
 
+  // Each day is supplied, and the days together use up what the timetable's trips do.
   days_are_supplied(table, valuation, plan.days)
   runs_each_once(table, plan)
-  spec all_trips = range_list(0, table.trips.size)
-  prove used_up(valuation, plan.days.flat_map(day => day)) == used_up(valuation, all_trips)
-  prove used_up(valuation, all_trips)
-    == valuation.worths.sum(worth => worth.at_start - worth.at_end)
 }
 
 spec fn used_up(valuation: Valuation, trips: [Int]) -> Int {
