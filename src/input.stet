@@ -1,5 +1,6 @@
 // Reads a timetable from its two CSV files.
 import csv
+import unicode
 import ./clock
 import ./timetable { Minutes, Stop, Time, Timetable, Trip }
 
@@ -11,6 +12,7 @@ pub type Problem =
   | not_minutes
   | takes_no_time
   | repeated_trip(Text)
+  | lookalike(Text)
   | repeated_run
 
 pub data BadLine { line: Size, problem: Problem }
@@ -25,6 +27,8 @@ BadLine is Shown {
       :not_minutes => "minutes isn't a whole number from 0 to 4294967295"
       :takes_no_time => "a trip has to arrive after it departs (write 00:10 at night as 24:10)"
       :repeated_trip(id) => "trip {id} is listed twice"
+      :lookalike(column) =>
+        "the name under {column} differs from an earlier one only in hidden characters"
       :repeated_run => "this pair of stops is listed twice"
     }
 
@@ -82,6 +86,7 @@ pub fn read_trips(text: Str, recovery: Minutes) -> Timetable {
   }
 
   var stops = StopNumbers {}, ids = Set<Text>(), trips = List<Trip>()
+  var printed_ids = PrintedNames {}, printed_stops = PrintedNames {}
   var rows = Rows.open(text, ["trip", "from", "departs", "to", "arrives"])
   while rows.next() {
     invariant rows.text == text and rows.number == trips.size
@@ -101,6 +106,10 @@ pub fn read_trips(text: Str, recovery: Minutes) -> Timetable {
 
     from = stops.number(rows.cell("from"))
     to = stops.number(rows.cell("to"))
+    if not printed_ids.add(id) { fail rows.refusal(:lookalike("trip")) }
+    if not printed_stops.add(stops.names[from]) { fail rows.refusal(:lookalike("from")) }
+    if not printed_stops.add(stops.names[to]) { fail rows.refusal(:lookalike("to")) }
+
     trips.push(Trip { id, from, departs, to, arrives })
   }
 
@@ -176,6 +185,16 @@ fn StopNumbers.number(edit self, name: Str) -> Stop {
   @by_name[name] = @names.size
   @names.push(name)
   @names.size - 1
+}
+
+// The report's tables hide control characters and direction marks. If two names came out the same,
+// a trip would seem to be run twice, or a bus would seem able to wait where it can't.
+type PrintedNames { originals: Map<Text, Text> = Map() }
+
+// Returns false if a different name is printed the same way.
+fn PrintedNames.add(edit self, name: Str) -> Bool {
+  printed = unicode.format_table([[name]], [])
+  @originals.get_or_insert(printed.trim(), name) == name
 }
 
 // A file that's read a row at a time. `number` is the current row of its sheet.

@@ -59,6 +59,24 @@ test "a bad trip is refused with its line" {
   expect refusal(() => { _ = read_trips(text, 0) }) == BadLine { line: 3, problem }
 }
 
+test "names that the report would print alike are refused" {
+  (row, column) = each(
+    ("a\u{200e},Y,7:00,W,7:30", "trip"),
+    ("b,Y\u{200e},7:00,W,7:30", "from"),
+    ("b,Y \u{200f},7:00,W,7:30", "from"),
+    ("b,Y,7:00,W\u{1b}X,7:30", "to"),
+  )
+
+  text = "{trips_header}a,W\tX,6:00,Y,6:30\n{row}\n"
+  expect refusal(() => { _ = read_trips(text, 0) })
+    == BadLine { line: 3, problem: :lookalike(column) }
+}
+
+test "a name may have hidden characters if it always has them, and a trip may have a stop's name" {
+  table = read_trips("{trips_header}Y,X,6:00,Y\u{200e},6:30\nX,Y\u{200e},7:00,X,7:30\n", 0)
+  expect table.stops == ["X", "Y\u{200e}"] and table.trips.size == 2
+}
+
 test "a file needs its header, but no rows" {
   expect read_trips(trips_header, 0).trips.is_empty()
   expect read_trips("", 0) fails BadLine { line: 1, problem: :no_column("trip") }
