@@ -26,8 +26,8 @@ pub type Schedule {
   // The bound is true, and the new plan meets it.
   claim is_sound(@table, @bound) and @trimmed.days.size == @bound.fewest_buses()
 
-  // Trimming adds no bus, and the fleet is no larger than the old plan's.
-  claim @trimmed.days.size <= @rematched.days.size
+  // Trimming keeps the fleet, which is no larger than the old plan's.
+  claim @trimmed.days.size == @rematched.days.size
   claim @trimmed.days.size <= @old_plan.days.size
 
   // The floor on empty driving is true, and the new plan meets it.
