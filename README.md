@@ -37,22 +37,51 @@ bridges. That is the new plan's fleet. Often there are no bridges. `audit_bound`
 makes this check from the printed report.
 
 ## What's proved, checked and tested
+The rules are numbered as in NOTES.md.
+
 **Checked on every run,** by checks that are proved to accept exactly what they should. If one
 fails, no plan is printed.
-- Each plan runs every trip exactly once. Plans have no times of their own, so none moves a trip.
-- Each connection has time for the recovery minutes and the listed empty run.
-- The bound's roles obey the rule above, and the new plan has exactly the bound's number of buses.
-
-**Proved** of every result that passes those checks, whatever the Go code and the searches do:
-- No plan that obeys those first two rules has fewer buses than the new one.
-- So the fleet is never larger than the old plan's, and trimming never adds a bus.
+- Each plan runs every trip exactly once (1). Plans have no times of their own, so none moves a trip.
+- Each connection has time for the recovery minutes and the listed empty run (2).
+- The bound's roles obey the rule above, and the new and rematched plans have exactly the bound's
+  number of buses.
+- The new plan's empty minutes exactly meet a floor for its fleet. src/valuation.stet explains that
+  evidence, which isn't printed.
 
 The old Go test is also asked about every connection in the new plan, on every run.
 
-**Only tested:** that the searches always find a result that passes, that empty driving is the least
-possible for the fleet (against an exhaustive search and an assignment solver), that the Go test
-agrees with the rule that's checked, the old plan's choice of bus, reading the files, adding up empty
-minutes, and printing.
+**Proved** of every result that passes those checks, whatever the Go code and the searches do:
+- No plan that obeys rules 1 and 2 has fewer buses than the new one (5). So the fleet is never
+  larger than the old plan's (3), and trimming never adds a bus (4).
+- No such plan with the same number of buses drives empty for fewer minutes (6). So trimming never
+  adds empty driving.
+
+**Proved** of the way from the files to the report, whenever one is printed:
+- The trips are the rows of the trips file, with the names, stops and times that they give. The
+  empty runs are just those that the other file lists between those stops.
+- What's printed is the report on a checked result for those files and that `--recovery`.
+- In a plan's table of days, every trip has exactly one row, with its published stops and times.
+  Each bus goes on from where it stopped, after its recovery, and each empty run takes its listed
+  minutes.
+- Each plan's totals are its number of buses and the sum of its listed empty runs. In its table of
+  days, the buses are numbered up to the first, and the empty rows add up to the second.
+- The bound's table has each key trip, later trip and bridge once, with its role, stops and times,
+  and has no other trip.
+
+These proofs begin at a file's cells, as the csv library specifies them. They end at the cells that
+are passed to the library's `format_table`, whose text is proved to be in the report, with each
+plan's days under its own heading.
+
+**Only tested:**
+- That good files are accepted, that bad ones get the right message, and that names which would be
+  printed alike are refused.
+- That the searches always end, with a result that passes, and that nothing panics. Their answers
+  are compared with an exhaustive search and an assignment solver too.
+- That the old plan follows its rule, and that the Go test agrees with the rule that's checked.
+- The order of the new plan's buses, the tables' headers and layout, and all the text around the
+  tables, including the numbers in its sentences and the warning about missing runs.
+
+test/city.py audits the built program's reports, on 300 small timetables and three of 22,000 trips.
 
 ## Where things are
 | Path | What it does |
@@ -60,5 +89,6 @@ minutes, and printing.
 | dispatch/ | The old Go module: its connection test and first-available-bus assignment |
 | src/legacy.stet, legacy.go, connections.stet | Call it, in a sandbox |
 | src/rematch.stet, trim.stet | Minimize the fleet, and then empty driving |
-| src/timetable.stet, plan.stet, bound.stet, schedule.stet | The rules, their checks and the proofs |
-| src/input.stet, clock.stet, report.stet, main.stet | Read the files and print the report |
+| src/appraise.stet | Find the evidence that empty driving is the least possible |
+| src/timetable.stet, plan.stet, bound.stet, valuation.stet, schedule.stet | The rules, their checks and the proofs |
+| src/input.stet, clock.stet, roster.stet, report.stet, main.stet | Read the files and print the report |
