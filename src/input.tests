@@ -72,6 +72,17 @@ test "names that the report would print alike are refused" {
     == BadLine { line: 3, problem: :lookalike(column) }
 }
 
+test "a stop that's typed in two ways doesn't become two stops" {
+  stop = each("Caf\u{e9} Row\u{200b}", "Caf\u{e9}\u{a0}Row", "Cafe\u{301} Row")
+  text = "{trips_header}a,X,6:00,Caf\u{e9} Row,6:30\nb,{stop},7:00,X,7:30\n"
+  expect read_trips(text, 0) fails BadLine { line: 3, problem: :lookalike("from") }
+}
+
+test "a cell that holds just a no-break space is blank" {
+  text = "{trips_header}a,X,6:00,\u{a0},6:30\n"
+  expect read_trips(text, 0) fails BadLine { line: 2, problem: :blank("to") }
+}
+
 test "a name may have hidden characters if it always has them, and a trip may have a stop's name" {
   table = read_trips("{trips_header}Y,X,6:00,Y\u{200e},6:30\nX,Y\u{200e},7:00,X,7:30\n", 0)
   expect table.stops == ["X", "Y\u{200e}"] and table.trips.size == 2
