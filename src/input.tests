@@ -83,6 +83,66 @@ test "a cell that holds just a no-break space is blank" {
   expect read_trips(text, 0) fails BadLine { line: 2, problem: :blank("to") }
 }
 
+// Why a file is refused whose two trips have these names, and one whose two stops do.
+fn name_problems(first: Str, second: Str) -> List<Problem?> {
+  as_trips = "{trips_header}\"{first}\",X,6:00,Y,6:30\n\"{second}\",X,7:00,Y,7:30\n"
+  as_stops = "{trips_header}a,\"{first}\",6:00,\"{second}\",6:30\n"
+  [as_trips, as_stops].map(text => refusal(() => { _ = read_trips(text, 0) })?.problem)
+}
+
+fn expect_alike(first: Str, second: Str) {
+  expect name_problems(first, second) == [:lookalike("trip"), :lookalike("to")]
+  expect name_problems(second, first) == [:lookalike("trip"), :lookalike("to")]
+}
+
+fn chars_with(property: Str) -> List<Char> {
+  var chars = List<Char>()
+  ranges = unicode.property_ranges(property) else panic("Unicode has this property")
+  for range in ranges.chunks(2) {
+    for code in range[0]..=range[1] {
+      if Char.of(u32(code)) is some(char) { chars.push(char) }
+    }
+  }
+
+  chars
+}
+
+test "no invisible character makes a name, or sets one apart" {
+  for char in chars_with("Default_Ignorable_Code_Point") {
+    expect name_problems("a", "{char} {char}") == [:blank("trip"), :blank("to")]
+
+    // The report's tables make a few of them visible.
+    if unicode.format_table([["{char}"]], []).trim() == "\u{fffd}" { continue }
+    expect_alike("Mill Row", "Mi{char}ll Row")
+    expect_alike("Mill Row", "{char} Mill Row {char}")
+    expect_alike("Caf\u{e9}", "Cafe{char}\u{301}")
+  }
+}
+
+test "nor does any kind of space" {
+  for char in chars_with("Space_Separator") {
+    expect_alike("Mill Row", "Mill {char}Row")
+    expect name_problems("a", "{char}") == [:blank("trip"), :blank("to")]
+    if char != ' ' { expect_alike("Mill Row", "{char}Mill{char}Row{char}") }
+  }
+}
+
+test "nor does the way that a character is encoded, or what the report's tables do to it" {
+  for char in chars_with("Assigned") {
+    name = "a{char}b"
+    for twin in [unicode.nfd(name), unicode.format_table([[name]], [])] {
+      if twin.trim() != name { expect_alike(name, twin.trim()) }
+    }
+  }
+}
+
+test "names that can be told apart are accepted" {
+  (first, second) =
+    each(("Mill", "mill"), ("Mill Row", "MillRow"), ("Cafe", "Caf\u{e9}"), ("Bay 2", "Bay \u{b2}"))
+
+  expect name_problems(first, second) == [none, none]
+}
+
 test "a name may have hidden characters if it always has them, and a trip may have a stop's name" {
   table = read_trips("{trips_header}Y,X,6:00,Y\u{200e},6:30\nX,Y\u{200e},7:00,X,7:30\n", 0)
   expect table.stops == ["X", "Y\u{200e}"] and table.trips.size == 2
