@@ -28,7 +28,7 @@ BadLine is Shown {
       :takes_no_time => "a trip has to arrive after it departs (write 00:10 at night as 24:10)"
       :repeated_trip(id) => "trip {id} is listed twice"
       :lookalike(column) =>
-        "the name under {column} differs from an earlier one only in hidden characters"
+        "the name under {column} looks like an earlier one, but its characters differ"
       :repeated_run => "this pair of stops is listed twice"
     }
 
@@ -187,14 +187,28 @@ fn StopNumbers.number(edit self, name: Str) -> Stop {
   @names.size - 1
 }
 
-// The report's tables hide control characters and direction marks. If two names came out the same,
-// a trip would seem to be run twice, or a bus would seem able to wait where it can't.
+// If two names came out the same, a trip would seem to be run twice, or a bus would seem able to
+// wait where it can't.
 type PrintedNames { originals: Map<Text, Text> = Map() }
 
 // Returns false if a different name is printed the same way.
 fn PrintedNames.add(edit self, name: Str) -> Bool {
-  printed = unicode.format_table([[name]], [])
-  @originals.get_or_insert(printed.trim(), name) == name
+  @originals.get_or_insert(appearance(name), name) == name
+}
+
+// What a reader sees of a name in the report's tables. They can't tell one kind of space from
+// another, or whether an accent is a character of its own.
+fn appearance(name: Str) -> Text {
+  var visible = ""
+  for char in unicode.format_table([[name]], []).chars {
+    if not unicode.is_default_ignorable(char) { visible.push_char(char) }
+  }
+
+  unicode.words(unicode.nfc(visible)).join(" ")
+}
+
+fn looks_blank(text: Str) -> Bool {
+  text.chars.all(char => char.is_space() or unicode.is_default_ignorable(char))
 }
 
 // A file that's read a row at a time. `number` is the current row of its sheet.
@@ -252,7 +266,7 @@ fn Rows.cell(self, column: Str) -> Text {
   claim if succeeds { result == value_at(@text, @number, column) }
 
   text = (@reader.get(column) else panic("Rows.open has checked the columns")).trim()
-  if text.is_empty() { fail @refusal(:blank(column)) }
+  if looks_blank(text) { fail @refusal(:blank(column)) }
   text
 }
 

@@ -54,7 +54,7 @@ test "each mistake in a row is explained" with scenarios {
     ("b,X,7:00, ,7:30", "\"to\" is blank"),
     (
       "b,Y\u{200e},7:00,X,7:30",
-      "the name under from differs from an earlier one only in hidden characters",
+      "the name under from looks like an earlier one, but its characters differ",
     ),
     ("b,X,7am,Y,7:30", "\"departs\" isn't a time such as 06:30 or 25:10"),
     ("b,X,23:50,Y,0:10", "a trip has to arrive after it departs (write 00:10 at night as 24:10)"),
