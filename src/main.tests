@@ -66,6 +66,14 @@ test "each mistake in a row is explained" with scenarios {
   })
 }
 
+test "a turning time isn't dropped because its stop has a hidden mark" with scenarios {
+  reason = "the name under from looks like an earlier one, but its characters differ"
+  with_example(() => {
+    write_file("runs", "from,to,minutes\nHarbor\u{200e},Harbor\u{200e},20\n")
+    expect run_command("trips runs --recovery 5") == refusal("runs: line 2: {reason}")
+  })
+}
+
 test "a plan that fails its checks isn't printed" with scenarios {
   Legacy.accepts.answer_next(false)
   with_example(() => {
