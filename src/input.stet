@@ -137,9 +137,24 @@ pub spec fn lists_runs(text: [u8], stops: [Text], runs: Map<(Stop, Stop), Minute
     }
 }
 
+// Whether a reader would take `cell` for the name of a stop, though it isn't that stop's.
+spec fn mimics_a_stop(cell: [u8], stops: [Text]) -> Bool {
+  any name: Text {
+    name == cell and any stop in stops { stop != name and appearance(stop) == appearance(name) }
+  }
+}
+
 // Leaves out runs to or from a stop that isn't in `stops`, so one file can serve many timetables.
 pub fn read_empty_runs(text: Str, stops: [Text]) -> Map<(Stop, Stop), Minutes> {
   claim if succeeds and are_distinct(stops) { lists_runs(text, stops, result) }
+
+  // So no row is left out that a reader would take for a run between these stops.
+  claim if succeeds {
+    every row in 1..sheet_of(text).size {
+      not mimics_a_stop(value_at(text, row, "from"), stops)
+        and not mimics_a_stop(value_at(text, row, "to"), stops)
+    }
+  }
 
   var numbers = StopNumbers {}, runs = Map<(Stop, Stop), Minutes>()
   for at, name in stops {
