@@ -23,9 +23,9 @@
 - The new plan's buses are numbered in the order that they start work.
 - Columns are found by name, and others are ignored. Spaces around a value are dropped, but case
   matters in the names of stops and trips.
-- A trips file is refused if two of its trips, or two of its stops, have different names that read
-  alike in the report. Invisible characters, the kind or width of a space, and the way that an accent
-  is encoded don't set two names apart.
+- The input is refused if two trips, or two stops in either file, have different names that read
+  alike. Invisible characters, the kind or width of a space, and the way that an accent is encoded
+  don't set two names apart.
 - A cell that has only spaces and invisible characters is blank, and is refused.
 - An empty run from a stop to itself is the time to turn round there. It applies to every connection
   at that stop, and counts as empty driving.

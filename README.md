@@ -59,6 +59,8 @@ The old Go test is also asked about every connection in the new plan, on every r
 **Proved** of the way from the files to the report, whenever one is printed:
 - The trips are the rows of the trips file, with the names, stops and times that they give. The
   empty runs are just those that the other file lists between those stops.
+- No two trips, and no two stops, have names that read alike, and no empty run is left out because
+  it names a stop by such a twin. Which names read alike is only tested.
 - What's printed is the report on a checked result for those files and that `--recovery`.
 - In a plan's table of days, every trip has exactly one row, with its published stops and times.
   Each bus goes on from where it stopped, after its recovery, and each empty run takes its listed
@@ -73,8 +75,7 @@ are passed to the library's `format_table`, whose text is proved to be in the re
 plan's days under its own heading.
 
 **Only tested:**
-- That good files are accepted, that bad ones get the right message, and that names which would be
-  printed alike are refused.
+- That good files are accepted, and that bad ones get the right message.
 - That the searches always end, with a result that passes, and that nothing panics. Their answers
   are compared with an exhaustive search and an assignment solver too.
 - That the old plan follows its rule, and that the Go test agrees with the rule that's checked.

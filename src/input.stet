@@ -55,9 +55,10 @@ pub spec fn names_stop(stops: [Text], stop: Stop, name: [u8]) -> Bool {
   stop < stops.size and stops[stop] == name
 }
 
-pub spec fn are_distinct(stops: [Text]) -> Bool {
-  every later in 0..stops.size {
-    every earlier in 0..later { stops[earlier] != stops[later] }
+// No two of the names read alike.
+pub spec fn are_distinct(names: [Text]) -> Bool {
+  every later in 0..names.size {
+    every earlier in 0..later { appearance(names[earlier]) != appearance(names[later]) }
   }
 }
 
@@ -69,13 +70,11 @@ pub spec fn lists_trip(text: [u8], row: Int, stops: [Text], trip: Trip) -> Bool 
     and clock.spells(value_at(text, row, "arrives"), trip.arrives)
 }
 
-// The trips are the file's rows, in order. No two trips share a name, and nor do two stops.
+// The trips are the file's rows, in order. No two trips' names read alike, nor two stops'.
 pub spec fn lists_trips(text: [u8], stops: [Text], trips: [Trip]) -> Bool {
   sheet_of(text).size == 1 + trips.size
     and (every at, trip in trips { lists_trip(text, at + 1, stops, trip) })
-    and (every later in 0..trips.size {
-      every earlier in 0..later { trips[earlier].id != trips[later].id }
-    })
+    and are_distinct(trips.map(trip => trip.id))
     and are_distinct(stops)
 }
 
@@ -85,30 +84,23 @@ pub fn read_trips(text: Str, recovery: Minutes) -> Timetable {
     lists_trips(text, result.stops, result.trips) and result.recovery == recovery
   }
 
-  var stops = StopNumbers {}, ids = Set<Text>(), trips = List<Trip>()
-  var printed_ids = PrintedNames {}, printed_stops = PrintedNames {}
+  var stops = Numbering {}, ids = Numbering {}, trips = List<Trip>()
   var rows = Rows.open(text, ["trip", "from", "departs", "to", "arrives"])
   while rows.next() {
     invariant rows.text == text and rows.number == trips.size
     invariant every at, trip in trips { lists_trip(text, at + 1, stops.names, trip) }
-    invariant every trip in trips { ids.has(trip.id) }
-    invariant every later in 0..trips.size {
-      every earlier in 0..later { trips[earlier].id != trips[later].id }
-    }
+    invariant ids.names == trips.map(trip => trip.id)
 
     id = rows.cell("trip")
-    if ids.has(id) { fail rows.refusal(:repeated_trip(id)) }
-    ids.add(id)
+    number = ids.number(id) else fail rows.refusal(:lookalike("trip"))
+    if number < trips.size { fail rows.refusal(:repeated_trip(id)) }
 
     departs = rows.time_cell("departs")
     arrives = rows.time_cell("arrives")
     if arrives <= departs { fail rows.refusal(:takes_no_time) }
 
-    from = stops.number(rows.cell("from"))
-    to = stops.number(rows.cell("to"))
-    if not printed_ids.add(id) { fail rows.refusal(:lookalike("trip")) }
-    if not printed_stops.add(stops.names[from]) { fail rows.refusal(:lookalike("from")) }
-    if not printed_stops.add(stops.names[to]) { fail rows.refusal(:lookalike("to")) }
+    from = stops.number(rows.cell("from")) else fail rows.refusal(:lookalike("from"))
+    to = stops.number(rows.cell("to")) else fail rows.refusal(:lookalike("to"))
 
     trips.push(Trip { id, from, departs, to, arrives })
   }
@@ -146,7 +138,8 @@ spec fn mimics_a_stop(cell: [u8], stops: [Text]) -> Bool {
 
 // Leaves out runs to or from a stop that isn't in `stops`, so one file can serve many timetables.
 pub fn read_empty_runs(text: Str, stops: [Text]) -> Map<(Stop, Stop), Minutes> {
-  claim if succeeds and are_distinct(stops) { lists_runs(text, stops, result) }
+  proved require are_distinct(stops)
+  claim if succeeds { lists_runs(text, stops, result) }
 
   // So no row is left out that a reader would take for a run between these stops.
   claim if succeeds {
@@ -156,26 +149,26 @@ pub fn read_empty_runs(text: Str, stops: [Text]) -> Map<(Stop, Stop), Minutes> {
     }
   }
 
-  var numbers = StopNumbers {}, runs = Map<(Stop, Stop), Minutes>()
+  var numbers = Numbering {}, runs = Map<(Stop, Stop), Minutes>()
   for at, name in stops {
-    invariant if are_distinct(stops) { numbers.names == stops[..at] }
+    invariant numbers.names == stops[..at]
 
-    _ = numbers.number(name)
+    _ = numbers.number(name) else panic("no two stops read alike")
   }
 
   var rows = Rows.open(text, ["from", "to", "minutes"])
   spec var legs = List<(Stop, Stop)>()
   while rows.next() {
     invariant rows.text == text
-    invariant if are_distinct(stops) { stops.is_prefix_of(numbers.names) }
+    invariant stops.is_prefix_of(numbers.names)
     invariant legs.size == rows.number
     invariant every leg, _ in runs { legs.has(leg) }
     invariant every at, leg in legs {
       lists_run(text, at + 1, numbers.names, leg) and has_minutes(text, at + 1, runs.get(leg))
     }
 
-    from = numbers.number(rows.cell("from"))
-    to = numbers.number(rows.cell("to"))
+    from = numbers.number(rows.cell("from")) else fail rows.refusal(:lookalike("from"))
+    to = numbers.number(rows.cell("to")) else fail rows.refusal(:lookalike("to"))
     if runs.has((from, to)) { fail rows.refusal(:repeated_run) }
     runs[(from, to)] = parse_minutes(rows.cell("minutes")) else fail rows.refusal(:not_minutes)
     spec legs = legs + [(from, to)]
@@ -187,28 +180,30 @@ pub fn read_empty_runs(text: Str, stops: [Text]) -> Map<(Stop, Stop), Minutes> {
 
 fn parse_minutes(text: Str) -> Minutes? { Minutes.of(try text.parse_digits(10)) }
 
-// Numbers stops in the order that they're first named.
-type StopNumbers { names: List<Text> = [], by_name: Map<Text, Stop> = Map() }
-  claim every name, stop in @by_name { names_stop(@names, stop, name) }
-  claim every stop, name in @names { @by_name.get(name) == stop }
+// Numbers names in the order that they're first used. No two read alike, or a trip would seem to be
+// run twice, and a bus would seem able to wait or drive where it can't.
+type Numbering {
+  names: List<Text> = [],
+  by_name: Map<Text, Size> = Map(),
+  appearances: Set<Text> = Set(),
+}
+  claim every name, number in @by_name { number < @names.size and @names[number] == name }
+  claim every name in @names { @appearances.has(appearance(name)) }
+  claim are_distinct(@names)
 
-fn StopNumbers.number(edit self, name: Str) -> Stop {
-  claim names_stop(@names, result, name)
-  claim @names == if (old @names).has(name) { old @names } else { old @names + [name] }
+// Returns none if a different name reads the same.
+fn Numbering.number(edit self, name: Str) -> Size? {
+  claim if result is some(number) {
+    number < @names.size
+      and @names[number] == name
+      and @names == if (old @names).has(name) { old @names } else { old @names + [name] }
+  }
 
-  if @by_name.get(name) is some(stop) { return stop }
+  if @by_name.get(name) is some(number) { return number }
+  if not @appearances.add(appearance(name)) { return none }
   @by_name[name] = @names.size
   @names.push(name)
   @names.size - 1
-}
-
-// If two names came out the same, a trip would seem to be run twice, or a bus would seem able to
-// wait where it can't.
-type PrintedNames { originals: Map<Text, Text> = Map() }
-
-// Returns false if a different name is printed the same way.
-fn PrintedNames.add(edit self, name: Str) -> Bool {
-  @originals.get_or_insert(appearance(name), name) == name
 }
 
 // What a reader sees of a name in the report's tables. They can't tell one kind of space from
