@@ -173,6 +173,11 @@ test "a bad empty run is refused with its line" {
   expect refusal(() => { _ = read_empty_runs(text, ["X", "Y"]) }) == BadLine { line: 3, problem }
 }
 
+test "two ditto marks don't make a trip vanish" {
+  text = "{trips_header}a,X,6:00,Y,6:30\nb,\",6:10,Y,6:40\nc,\",6:20,Y,6:50\n"
+  expect read_trips(text, 0) fails BadLine { line: 3, .. }
+}
+
 test "damaged text is read or refused, and never panics" (position: u8, replacement: Text) {
   text = "{trips_header}a,X,6:00,Y,6:30\nb,\"Y\",23:59,X,24:30\n"
   at = Int(position) % text.size
