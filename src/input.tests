@@ -1,3 +1,4 @@
+import random
 import ./samples
 
 const trips_header = "trip,from,departs,to,arrives\n"
@@ -176,6 +177,48 @@ test "a bad empty run is refused with its line" {
 test "two ditto marks don't make a trip vanish" {
   text = "{trips_header}a,X,6:00,Y,6:30\nb,\",6:10,Y,6:40\nc,\",6:20,Y,6:50\n"
   expect read_trips(text, 0) fails BadLine { line: 3, .. }
+}
+
+// A file in which a few cells have a stray quote before them, after them or in their place.
+fn with_stray_quotes(rows: [Text], edit rng: random.Rng) -> Text {
+  var sheet: List<List<Text>> = rows.map(row => row.split(',').map(cell => "{cell}"))
+  for _ in 0..2 + rng.below(3) {
+    edit cells = sheet[rng.below(sheet.size)]
+    edit cell = cells[rng.below(cells.size)]
+    if cell.has('"') { continue }  // More quotes could make a proper cell of it.
+    cell = match rng.below(3) {
+      0 => "\"{cell}"
+      1 => "{cell}\""
+      else => "\""
+    }
+  }
+
+  line_end = ["\n", "\r\n", "\n\n"][rng.below(3)]
+  sheet.map(cells => cells.join(",")).join(line_end)
+}
+
+test "wherever quotes go astray, a file is refused or all of its rows are read" (seed: u64) {
+  var rng = random.new(seed)
+  var trip_rows: List<Text> = ["route,trip,from,departs,via,to,arrives,note"]
+  var run_rows: List<Text> = ["from,to,note,minutes"]
+  for row in 0..4 {
+    trip_rows.push("r,t{row},X,6:00,n,Y,6:30,n")
+    run_rows.push("s{row},s{row},n,5")
+  }
+
+  for _ in 0..50 {
+    trips = with_stray_quotes(trip_rows, edit rng)
+    runs = with_stray_quotes(run_rows, edit rng)
+    trip_count: Int? = some(read_trips(trips, 0).trips.size) catch _ { none }
+    run_count: Int? = some(read_empty_runs(runs, ["s0", "s1", "s2", "s3"]).size) catch _ { none }
+    expect trip_count is none or trip_count == 4
+    expect run_count is none or run_count == 4
+  }
+}
+
+test "a note may have commas and several lines" {
+  text = "from,to,minutes,note\nX,Y,5,\"By Elm, Oak, Ash, or Yew.\nNot by Fir, though.\"\n"
+  expect read_empty_runs(text, ["X", "Y"]).get((0, 1)) == 5
 }
 
 test "damaged text is read or refused, and never panics" (position: u8, replacement: Text) {
