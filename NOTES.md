@@ -27,6 +27,8 @@
   alike. Invisible characters, the kind or width of a space, and the way that an accent is encoded
   don't set two names apart.
 - A cell that has only spaces and invisible characters is blank, and is refused.
+- A quoted cell may have several lines. But its row is refused if every one of the row's lines has
+  enough commas to be a row, since stray quotes would lose trips that way.
 - An empty run from a stop to itself is the time to turn round there. It applies to every connection
   at that stop, and counts as empty driving.
 - A pair of stops may be listed only once. A run to or from a stop that no trip uses is ignored.

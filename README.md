@@ -75,7 +75,8 @@ are passed to the library's `format_table`, whose text is proved to be in the re
 plan's days under its own heading.
 
 **Only tested:**
-- That good files are accepted, and that bad ones get the right message.
+- That good files are accepted, that bad ones get the right message, and that stray quotes can't
+  hide a row inside a cell.
 - That the searches always end, with a result that passes, and that nothing panics. Their answers
   are compared with an exhaustive search and an assignment solver too.
 - That the old plan follows its rule, and that the Go test agrees with the rule that's checked.

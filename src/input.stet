@@ -6,6 +6,7 @@ import ./timetable { Minutes, Stop, Time, Timetable, Trip }
 
 pub type Problem =
   | not_csv(csv.ErrorKind)
+  | stray_quote
   | no_column(Text)
   | blank(Text)
   | not_a_time(Text)
@@ -21,6 +22,7 @@ BadLine is Shown {
   fn text(self) -> LogLine {
     reason: LogLine = match @problem {
       :not_csv(kind) => "{kind.message()}"
+      :stray_quote => "a quote isn't closed until a later row"
       :no_column(column) => "there's no column named {column}"
       :blank(column) => "{column} is blank"
       :not_a_time(column) => "{column} isn't a time such as 06:30 or 25:10"
@@ -240,6 +242,12 @@ fn Rows.open(text: Str, columns: [Str]) -> Rows {
   claim if succeeds { result.text == text and result.number == 0 }
 
   reader = csv.named_reader(text, ',') catch e { fail not_csv(e) }
+
+  // Stray quotes can widen the header, so its own width is no guide.
+  if hides_a_row(reader.names, width: columns.size) {
+    fail BadLine { line: reader.line, problem: :stray_quote }
+  }
+
   for column in columns {
     if not reader.names.has(column) {
       fail BadLine { line: reader.line, problem: :no_column(column) }
@@ -261,8 +269,21 @@ fn Rows.next(edit self) -> Bool {
   claim if succeeds and not result { sheet_of(@text).size == @number + 1 }
 
   has_row = @reader.next() catch e { fail not_csv(e) }
-  if has_row { @number += 1 }
+  if has_row {
+    @number += 1
+    if hides_a_row(@reader.row, width: @reader.names.size) { fail @refusal(:stray_quote) }
+  }
+
   has_row
+}
+
+// CSV makes one cell of all that's between two stray quotes, such as ditto marks, so rows would be
+// lost. That shows as a row of several lines, each of which is wide enough to be a row.
+fn hides_a_row(cells: [Text], width: Size) -> Bool {
+  if not cells.any(cell => cell.has('\n')) { return false }
+  text = cells.join(",")
+  lines = text.lines().filter(line => not line.is_blank())
+  lines.size > 1 and lines.all(line => line.count(",") + 1 >= width)
 }
 
 fn not_csv(error: csv.ParseError) -> BadLine {

@@ -176,7 +176,12 @@ test "a bad empty run is refused with its line" {
 
 test "two ditto marks don't make a trip vanish" {
   text = "{trips_header}a,X,6:00,Y,6:30\nb,\",6:10,Y,6:40\nc,\",6:20,Y,6:50\n"
-  expect read_trips(text, 0) fails BadLine { line: 3, .. }
+  expect read_trips(text, 0) fails BadLine { line: 3, problem: :stray_quote }
+}
+
+test "nor does a stray quote in the header" {
+  text = "trip,from,departs,to,arrives,\"note\na,X\",6:00,Y,6:30,\n"
+  expect read_trips(text, 0) fails BadLine { line: 1, problem: :stray_quote }
 }
 
 // A file in which a few cells have a stray quote before them, after them or in their place.
@@ -216,8 +221,9 @@ test "wherever quotes go astray, a file is refused or all of its rows are read" 
   }
 }
 
-test "a note may have commas and several lines" {
-  text = "from,to,minutes,note\nX,Y,5,\"By Elm, Oak, Ash, or Yew.\nNot by Fir, though.\"\n"
+test "a note, and its heading, may have commas and several lines" {
+  text =
+    "from,to,minutes,\"note,\nif any\"\nX,Y,5,\"By Elm, Oak, Ash, or Yew.\nNot by Fir, though.\"\n"
   expect read_empty_runs(text, ["X", "Y"]).get((0, 1)) == 5
 }
 
