@@ -31,6 +31,10 @@ test "turning round at a stop is shown as empty driving" {
   expect text.contains("  1  empty   23:58  Y     24:01  Y\n")
 }
 
+test "the warning names a stop as the tables do" {
+  expect report(["a,X,6:00,Y\u{200f},6:30"], []).contains(", such as Y to X.\n")
+}
+
 test "a name can't forge a line or control the terminal" {
   text = report(["\"a\nforged\",\"X\nforged\",6:00,Y\u{1b}[2J,6:30"], [])
   expect not text.contains("\nforged") and not text.contains("\u{1b}")
