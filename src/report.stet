@@ -1,5 +1,4 @@
 // A schedule as the text that a planner reads.
-import printf
 import unicode
 import ./bound { Bound, Role }
 import ./clock
@@ -98,7 +97,9 @@ fn unlisted_runs(table: Timetable) -> Text? {
   }
 
   (from, to) = try example
-  pair = printf.replace_control_chars("{table.stops[from]} to {table.stops[to]}")
+
+  // This makes the names safe to print, and shows them as the tables do.
+  pair = unicode.format_table([["{table.stops[from]} to {table.stops[to]}"]], []).trim()
   """
     No empty run is listed for {count.with_noun("pair", "pairs")} of stops, such as {pair}.
     The plans and the bound assume that no bus can drive empty there.
