@@ -56,7 +56,7 @@ The old Go test is also asked about every connection in the new plan, on every r
 - No such plan with the same number of buses drives empty for fewer minutes (6). So trimming never
   adds empty driving.
 
-**Proved** of the way from the files to the report, whenever one is printed:
+**Proved** of the way from the files to the report, whenever one is printed for at least one trip:
 - The trips are the rows of the trips file, with the names, stops and times that they give. The
   empty runs are just those that the other file lists between those stops.
 - No two trips, and no two stops, have names that read alike, and no empty run is left out because
@@ -68,20 +68,22 @@ The old Go test is also asked about every connection in the new plan, on every r
 - Each plan's totals are its number of buses and the sum of its listed empty runs. In its table of
   days, the buses are numbered up to the first, and the empty rows add up to the second.
 - The bound's table has each key trip, later trip and bridge once, with its role, stops and times,
-  and has no other trip.
+  and has no other trip. The text above it states the rule that they obey, and the bound's number of
+  buses.
 
 These proofs begin at a file's cells, as the csv library specifies them. They end at the cells that
 are passed to the library's `format_table`, whose text is proved to be in the report, with each
-plan's days under its own heading.
+plan's days, and nothing else, under its own heading.
 
 **Only tested:**
 - That good files are accepted, that bad ones get the right message, and that stray quotes can't
   hide a row inside a cell.
 - That the searches always end, with a result that passes, and that nothing panics. Their answers
   are compared with an exhaustive search and an assignment solver too.
-- That the old plan follows its rule, and that the Go test agrees with the rule that's checked.
-- The order of the new plan's buses, the tables' headers and layout, and all the text around the
-  tables, including the numbers in its sentences and the warning about missing runs.
+- That the plan shown as the old one follows the old rule, and that the Go test agrees with the rule
+  that's checked.
+- The order of the new plan's buses, the tables' headers and layout, and the rest of the text
+  around the tables, including the saving, the counts of trips and the warning about missing runs.
 
 test/city.py audits the built program's reports, on 300 small timetables and three of 22,000 trips.
 

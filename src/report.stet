@@ -8,13 +8,14 @@ import ./schedule { Schedule }
 import ./timetable { Stop, Timetable, Trip }
 
 pub fn render(schedule: Schedule, shows_old_days: Bool) -> Text {
-  // Each plan's days are under its own heading, and no section is left out.
+  // Each plan's heading has its own days under it, and nothing else. No section is left out.
   claim if schedule.table.trips.size > 0 {
+    new_days = "THE NEW PLAN\n" + days(schedule.table, schedule.trimmed) + "\n"
+    old_days = "THE OLD PLAN\n" + days(schedule.table, schedule.old_plan) + "\n"
     result.starts_with(comparison(schedule))
-      and result.contains("THE NEW PLAN\n" + days(schedule.table, schedule.trimmed))
-      and (not shows_old_days
-        or result.contains("THE OLD PLAN\n" + days(schedule.table, schedule.old_plan)))
-      and result.ends_with(evidence(schedule))
+      and result.ends_with(
+        new_days + (if shows_old_days { old_days } else { "" }) + evidence(schedule)
+      )
   }
 
   table = schedule.table
@@ -31,7 +32,12 @@ pub fn render(schedule: Schedule, shows_old_days: Bool) -> Text {
   sections.join("\n")
 }
 
-fn count_buses(count: Int) -> Text { count.with_noun("bus", "buses") }
+fn count_buses(count: Int) -> Text {
+  claim result.starts_with(decimal_with_commas(count) + " bus")
+
+  count.with_noun("bus", "buses")
+}
+
 fn count_minutes(count: Int) -> Text { count.with_noun("minute", "minutes") }
 
 // The cells give a plan's name, its buses, and the sum of its listed empty runs.
@@ -195,6 +201,7 @@ spec fn shows_roles(rows: [List<Text>], table: Timetable, roles: [Role], trips: 
 }
 
 fn evidence(schedule: Schedule) -> Text {
+  claim result.contains(argument(schedule.bound))
   claim any unicode.format_table(shown, _) returned text {
     result.ends_with(text) and any trips_by_role(_, _) returned trips {
       lists_roles(trips, schedule.bound.roles)
@@ -231,6 +238,17 @@ fn role_rows(table: Timetable, roles: [Role], trips: [Size]) -> List<List<Text>>
 }
 
 fn argument(bound: Bound) -> Text {
+  // It asks the reader to check the rule that the bound obeys, and draws the true conclusion.
+  claim result.starts_with(
+    if bound.roles.has(:bridge) {
+      "Check that only a later trip or a bridge can follow a key trip or a later trip."
+    } else {
+      "Check that only a later trip can follow a key trip or a later trip."
+    }
+  )
+
+  claim result.ends_with("takes at least " + count_buses(bound.fewest_buses()) + ".")
+
   roles = bound.roles
   keys = roles.count(role => role == :key).with_noun("key trip", "key trips")
   bridges = roles.count(role => role == :bridge)
