@@ -201,7 +201,7 @@ spec fn shows_roles(rows: [List<Text>], table: Timetable, roles: [Role], trips: 
 }
 
 fn evidence(schedule: Schedule) -> Text {
-  claim result.contains(argument(schedule.bound))
+  claim result.starts_with("WHY FEWER BUSES CAN'T DO IT\n" + argument(schedule.bound))
   claim any unicode.format_table(shown, _) returned text {
     result.ends_with(text) and any trips_by_role(_, _) returned trips {
       lists_roles(trips, schedule.bound.roles)
