@@ -7,6 +7,16 @@
   give them, since a default would quietly make plans too tight or too loose.
 - **May the new plan drive empty for longer than the old one?** It's taken that it may, since the
   fleet comes first. The comparison shows it when it does.
+- **Should the report mention empty runs that it ignores?** It doesn't, so that one file can serve
+  many timetables. But a turning time with a misspelled stop (`harbor,harbor,20`) is then lost with
+  no warning, and the plan may be too tight there. It could list such rows, or refuse them.
+- **Can 00:05 mean after midnight?** It's taken as the start of the service day. If 24:05 was meant,
+  that trip may get a bus that's still out on a late one. An option could say when the day starts.
+- **Are names used in more than one alphabet?** A Latin A and a Cyrillic one make different names,
+  though they read alike, so mixing them up can cost a bus. The warning about missing runs is the
+  only sign. Names that mix alphabets could be refused, but real ones may do so.
+- **Should the floor on empty driving be printed?** SPEC.md only asks for the bound on buses, so it's
+  checked but not shown. It would add two numbers for each trip.
 
 ## Rules that must always hold
 1. Every trip is run exactly once, at its published time.
@@ -21,8 +31,9 @@
   Each goes to the lowest-numbered bus that can reach it, or else to a new bus.
 - A bus that is ready in the very minute of a departure can run it.
 - The new plan's buses are numbered in the order that they start work.
-- Columns are found by name, and others are ignored. Spaces around a value are dropped, but case
-  matters in the names of stops and trips.
+- Columns are found by their exact names, with no spaces around them. Others are ignored, but no two
+  may share a name.
+- Spaces around a value are dropped, but case matters in the names of stops and trips.
 - The input is refused if two trips, or two stops in either file, have different names that read
   alike. Invisible characters, the kind or width of a space, and the way that an accent is encoded
   don't set two names apart.
@@ -31,7 +42,8 @@
   enough commas to be a row, since stray quotes would lose trips that way.
 - An empty run from a stop to itself is the time to turn round there. It applies to every connection
   at that stop, and counts as empty driving.
-- A pair of stops may be listed only once. A run to or from a stop that no trip uses is ignored.
+- A pair of stops may be listed only once. A run to or from a stop that no trip uses is ignored,
+  though its row has to be valid.
 - If no run is listed from a stop where trips end to another where trips start, the report counts
   those pairs and names one.
 - The timetable is one service day. A bus's last trip isn't connected to the next day's first.

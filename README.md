@@ -26,8 +26,12 @@ That prints [example/report.txt](example/report.txt), which begins:
 - `--recovery` is how many minutes a bus pauses after each trip, before any empty run.
 - `--old-days` prints each bus's day in the old plan too.
 
-It exits with 2 for bad input, 1 if output was lost, and 3 if a plan failed its checks, which would
-be a bug. A made-up city of 22,000 trips takes about 8 seconds, and one of 51,000 about a minute.
+It exits with 2 for bad input or if the Go module can't start, 1 if the report was lost, and 3 if a
+plan failed its checks, which would be a bug.
+
+A made-up city of 22,000 trips takes about 8 seconds, and one of 51,000 about a minute. The number
+of empty runs matters too: 10,000 trips with a run between every two of 1,000 stops take about a
+minute and 1 GB.
 
 ## Checking the bound
 The report ends by calling some trips *key trips*, *later trips* or *bridges*. Check one thing: only
