@@ -75,6 +75,140 @@ test "a turning time isn't dropped because its stop has a hidden mark" with scen
   })
 }
 
+const out_and_back =
+  "trip,from,departs,to,arrives\na,Market,06:00,Harbor,06:30\nb,Harbor,06:45,Market,07:15\n"
+
+const both_ways = "from,to,minutes\nMarket,Harbor,10\nHarbor,Market,10\n"
+
+fn run_on(trips: Str, runs: Str, options: Str = "--recovery 5") -> CommandResult {
+  write_file("trips", trips)
+  write_file("runs", runs)
+  run_command("trips runs {options}")
+}
+
+const one_bus_days = """
+  Bus  Work    Start  From    End    To
+    1  trip a  06:00  Market  06:30  Harbor
+    1  trip b  06:45  Harbor  07:15  Market
+
+  """
+
+// The report in which one bus runs `out_and_back`, with these warnings.
+fn one_bus_report(warnings: [Str], shows_old_days: Bool = false) -> CommandResult {
+  old_days: Text = if shows_old_days { "THE OLD PLAN\n{one_bus_days}\n" } else { "" }
+  stdout = """
+    2 trips, with 5 minutes of recovery after each
+
+    Plan                        Buses  Empty minutes
+    Old: first available bus        1              0
+    Rematched                       1              0
+    New: rematched and trimmed      1              0
+
+    The new plan needs as many buses, and drives empty for just as long.
+
+    {warnings.map(warning => "{warning}\n\n").join("")}THE NEW PLAN
+    {one_bus_days}
+    {old_days}WHY FEWER BUSES CAN'T DO IT
+    Check that only a later trip can follow a key trip or a later trip.
+    So no bus can run two key trips. With 1 key trip, that takes at least 1 bus.
+
+    Role  Trip  Start  From    End    To
+    key   b     06:45  Harbor  07:15  Market
+
+    """
+
+  CommandResult { stdout }
+}
+
+test "a misspelled turning time is pointed out" with scenarios {
+  ignored = """
+    The plans ignore 1 empty run. Check the spelling of each stop below, which no trip uses.
+      harbor
+    """
+
+  with_example(() => {
+    expect run_on(out_and_back, "{both_ways}harbor,harbor,20\n") == one_bus_report([ignored])
+  })
+}
+
+test "one that's spelled right applies, with no warning" with scenarios {
+  stdout = """
+    2 trips, with 5 minutes of recovery after each
+
+    Plan                        Buses  Empty minutes
+    Old: first available bus        2              0
+    Rematched                       2              0
+    New: rematched and trimmed      2              0
+
+    The new plan needs as many buses, and drives empty for just as long.
+
+    THE NEW PLAN
+    Bus  Work    Start  From    End    To
+      1  trip a  06:00  Market  06:30  Harbor
+
+      2  trip b  06:45  Harbor  07:15  Market
+
+    WHY FEWER BUSES CAN'T DO IT
+    Check that only a later trip can follow a key trip or a later trip.
+    So no bus can run two key trips. With 2 key trips, that takes at least 2 buses.
+
+    Role  Trip  Start  From    End    To
+    key   a     06:00  Market  06:30  Harbor
+    key   b     06:45  Harbor  07:15  Market
+
+    """
+
+  with_example(() => {
+    expect run_on(out_and_back, "{both_ways}Harbor,Harbor,20\n") == CommandResult { stdout }
+  })
+}
+
+test "each unused stop is listed once, in the file's order, with from before to" with scenarios {
+  runs = """
+    to,minutes,from
+    Old Mill,7,Zoo
+    Harbor,10,Market
+    Market,10,Harbor
+    Zoo,12,Harbor
+    Market,20,Airport
+
+    """
+
+  ignored = """
+    The plans ignore 3 empty runs. Check the spelling of each stop below, which no trip uses.
+      Zoo
+      Old Mill
+      Airport
+    """
+
+  with_example(() => {
+    expect run_on(out_and_back, runs) == one_bus_report([ignored])
+  })
+}
+
+test "ignored runs come after the warning about missing ones" with scenarios {
+  runs = "from,to,minutes\nMarket,Harbour,10\nHarbor,Market,10\n"
+  warnings = """
+    No empty run is listed for 1 pair of stops, such as Market to Harbor.
+    The plans and the bound assume that no bus can drive empty there.
+
+    The plans ignore 1 empty run. Check the spelling of each stop below, which no trip uses.
+      Harbour
+    """
+
+  with_example(() => {
+    expect run_on(out_and_back, runs, "--recovery 5 --old-days")
+      == one_bus_report([warnings], shows_old_days: true)
+  })
+}
+
+test "a timetable with no trips gets one line, though every run is ignored" with scenarios {
+  with_example(() => {
+    expect run_on("trip,from,departs,to,arrives\n", both_ways)
+      == CommandResult { stdout: "The timetable has no trips, so it needs no buses.\n" }
+  })
+}
+
 test "a plan that fails its checks isn't printed" with scenarios {
   Legacy.accepts.answer_next(false)
   with_example(() => {
