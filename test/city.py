@@ -12,7 +12,7 @@ import time
 from collections import namedtuple
 
 # trips is {id: (departs, from, arrives, to)} in the file's order.
-# runs is {(from, to): minutes}.
+# runs is {(from, to): minutes}, also in the file's order.
 Timetable = namedtuple("Timetable", "trips runs recovery")
 
 
@@ -63,6 +63,22 @@ def make_village(seed):
         trips[f"T{number}"] = (departs, rng.choice(stops), arrives, rng.choice(stops))
     legs = [(a, b) for a in stops for b in stops if rng.random() < listed]
     return Timetable(trips, {leg: rng.choice([0, 1, 2, 8]) for leg in legs}, rng.randrange(4))
+
+
+def used_stops(trips):
+    return {trip[column] for trip in trips.values() for column in (1, 3)}
+
+
+def with_unused_stops(table, count, seed):
+    """Scatters up to `count` more runs among the others. Each has a stop that no trip uses."""
+    rng = random.Random(seed)
+    used = sorted(used_stops(table.trips))
+    unused = [stop.lower() for stop in used] + [f"Old Mill {n}" for n in range(count // 2)]
+    stops, rows = used + unused, list(table.runs.items())
+    for _ in range(count):
+        leg = (rng.choice(unused), rng.choice(stops))
+        rows.insert(rng.randint(0, len(rows)), (rng.choice([leg, leg[::-1]]), rng.choice([0, 20])))
+    return table._replace(runs=dict(rows))
 
 
 def plan(table):
@@ -192,6 +208,21 @@ def audit_summary(summary, table, old, new):
         assert (warning[2], warning[3]) in unlisted
 
 
+def audit_ignored(report, table):
+    """Checks that each run that can't apply is owned up to. Returns the rest of the report."""
+    used = used_stops(table.trips)
+    ignored = [leg for leg in table.runs if not used.issuperset(leg)]
+    unused = dict.fromkeys(stop for leg in ignored for stop in leg if stop not in used)
+    if ignored:
+        paragraph = f"The plans ignore {counted(len(ignored), 'empty run', 'empty runs')}. "
+        paragraph += "Check the spelling of each stop below, which no trip uses.\n"
+        paragraph += "".join(f"  {stop}\n" for stop in unused)
+        assert f".\n\n{paragraph}\nTHE NEW PLAN\n" in report, "the ignored runs aren't reported"
+        report = report.replace(f"{paragraph}\n", "", 1)
+    assert "The plans ignore" not in report, "a run that applies is called ignored"
+    return report
+
+
 def audit(report, table):
     """Returns the three plans' totals."""
     heading = re.compile(r"^(?:THE ... PLAN|WHY .*)\n", re.M)
@@ -206,6 +237,7 @@ def audit(report, table):
     assert audit_bound(evidence, table) == new[0] == rematched[0] <= old[0]
     assert new[1] <= rematched[1]
     audit_summary(summary, table, old, new)
+    audit_ignored(report, table)
     return f"old {old}, rematched {rematched}, new {new}"
 
 
@@ -222,6 +254,10 @@ def audit_village(seed):
     report = plan(village)
     try:
         audit(report, village)
+
+        # Runs for other stops change nothing but the paragraph about them.
+        wider = with_unused_stops(village, 1 + seed % 8 if seed % 100 else 5000, seed)
+        assert audit_ignored(plan(wider), wider) == audit_ignored(report, village)
     except AssertionError as error:
         raise AssertionError(f"village {seed}: {village}\n{report}") from error
     return report
