@@ -7,9 +7,6 @@
   give them, since a default would quietly make plans too tight or too loose.
 - **May the new plan drive empty for longer than the old one?** It's taken that it may, since the
   fleet comes first. The comparison shows it when it does.
-- **Should the report mention empty runs that it ignores?** It doesn't, so that one file can serve
-  many timetables. But a turning time with a misspelled stop (`harbor,harbor,20`) is then lost with
-  no warning, and the plan may be too tight there. It could list such rows, or refuse them.
 - **Can 00:05 mean after midnight?** It's taken as the start of the service day. If 24:05 was meant,
   that trip may get a bus that's still out on a late one. An option could say when the day starts.
 - **Are names used in more than one alphabet?** A Latin A and a Cyrillic one make different names,
@@ -25,6 +22,9 @@
 4. Trimming empty driving never adds a bus.
 5. If I'm told that fewer buses can't do it, no plan with fewer exists, and I can check why.
 6. No plan with the same number of buses drives empty for fewer minutes.
+7. Whenever I'm given a plan, every row of my empty runs either applies to it, or is counted as
+   ignored with its unused stops named.
+8. Adding a valid row for a stop that no trip uses never changes a plan, its totals or the bound.
 
 ## Other rules
 - The old plan takes trips in order of departure, and in the file's order if they leave together.
@@ -44,6 +44,10 @@
   at that stop, and counts as empty driving.
 - A pair of stops may be listed only once. A run to or from a stop that no trip uses is ignored,
   though its row has to be valid.
+- The report counts each ignored row once, after any warning about missing runs. It lists every
+  unused stop once, as the tables would show it, in the order that the file first names them. Within
+  a row, `from` counts before `to`.
+- A timetable with no trips gets a one-line report, which doesn't mention ignored runs.
 - If no run is listed from a stop where trips end to another where trips start, the report counts
   those pairs and names one.
 - The timetable is one service day. A bus's last trip isn't connected to the next day's first.

@@ -26,6 +26,16 @@ That prints [example/report.txt](example/report.txt), which begins:
 - `--recovery` is how many minutes a bus pauses after each trip, before any empty run.
 - `--old-days` prints each bus's day in the old plan too.
 
+One file of empty runs can serve many timetables, so a row is ignored if no trip uses one of its
+stops. The report then says so, just before the new plan:
+
+    The plans ignore 3 empty runs. Check the spelling of each stop below, which no trip uses.
+      harbor
+      Old Mill
+
+**Check this list.** The program can't tell a misspelled stop from another timetable's, and a plan
+that's missing a turning time may be too tight.
+
 It exits with 2 for bad input or if the Go module can't start, 1 if the report was lost, and 3 if a
 plan failed its checks, which would be a bug.
 

@@ -138,10 +138,16 @@ spec fn mimics_a_stop(cell: [u8], stops: [Text]) -> Bool {
   }
 }
 
-// Leaves out runs to or from a stop that isn't in `stops`, so one file can serve many timetables.
-pub fn read_empty_runs(text: Str, stops: [Text]) -> Map<(Stop, Stop), Minutes> {
+// The rows that were left out of a timetable, and the unused stops that they name. Those are in the
+// order that the file first names them, with a row's `from` before its `to`.
+pub data IgnoredRuns { count: Size, stops: List<Text> }
+
+pub data EmptyRuns { applied: Map<(Stop, Stop), Minutes>, ignored: IgnoredRuns }
+
+// Ignores runs to or from a stop that isn't in `stops`, so one file can serve many timetables.
+pub fn read_empty_runs(text: Str, stops: [Text]) -> EmptyRuns {
   proved require are_distinct(stops)
-  claim if succeeds { lists_runs(text, stops, result) }
+  claim if succeeds { lists_runs(text, stops, result.applied) }
 
   // So no row is left out that a reader would take for a run between these stops.
   claim if succeeds {
@@ -177,7 +183,8 @@ pub fn read_empty_runs(text: Str, stops: [Text]) -> Map<(Stop, Stop), Minutes> {
   }
 
   runs.retain((leg, _) => leg.0 < stops.size and leg.1 < stops.size)
-  runs
+  ignored = IgnoredRuns { count: rows.number - runs.size, stops: numbers.names[stops.size..] }
+  EmptyRuns { applied: runs, ignored }
 }
 
 fn parse_minutes(text: Str) -> Minutes? { Minutes.of(try text.parse_digits(10)) }

@@ -37,7 +37,7 @@ test "any timetable is accepted, and reads back as it was written" (seed: u64, t
   found = read_trips(trips.take_text(), 0)
   expect found.trips.map(trip => named(trip, found.stops))
     == table.trips.map(trip => named(trip, names))
-  expect read_empty_runs(runs.take_text(), names) == table.empty_runs
+  expect read_empty_runs(runs.take_text(), names).applied == table.empty_runs
 }
 
 fn named(trip: Trip, stops: [Text]) -> (Text, Text, Int, Text, Int) {
@@ -157,7 +157,8 @@ test "a file needs its header, but no rows" {
 
 test "an empty run goes one way, and one for an unknown stop is left out" {
   runs = read_empty_runs("from,to,minutes\nY,X,12\nX,Z,4\nZ,Y,9\n", ["X", "Y"])
-  expect runs.size == 1 and runs.get((1, 0)) == 12
+  expect runs.applied.size == 1 and runs.applied.get((1, 0)) == 12
+  expect runs.ignored == IgnoredRuns { count: 2, stops: ["Z"] }
 }
 
 test "a bad empty run is refused with its line" {
@@ -215,7 +216,10 @@ test "wherever quotes go astray, a file is refused or all of its rows are read" 
     trips = with_stray_quotes(trip_rows, edit rng)
     runs = with_stray_quotes(run_rows, edit rng)
     trip_count: Int? = some(read_trips(trips, 0).trips.size) catch _ { none }
-    run_count: Int? = some(read_empty_runs(runs, ["s0", "s1", "s2", "s3"]).size) catch _ { none }
+    run_count: Int? = some(read_empty_runs(runs, ["s0", "s1", "s2", "s3"]).applied.size) catch _ {
+      none
+    }
+
     expect trip_count is none or trip_count == 4
     expect run_count is none or run_count == 4
   }
@@ -224,7 +228,7 @@ test "wherever quotes go astray, a file is refused or all of its rows are read" 
 test "a note, and its heading, may have commas and several lines" {
   text =
     "from,to,minutes,\"note,\nif any\"\nX,Y,5,\"By Elm, Oak, Ash, or Yew.\nNot by Fir, though.\"\n"
-  expect read_empty_runs(text, ["X", "Y"]).get((0, 1)) == 5
+  expect read_empty_runs(text, ["X", "Y"]).applied.get((0, 1)) == 5
 }
 
 test "damaged text is read or refused, and never panics" (position: u8, replacement: Text) {

@@ -1,7 +1,7 @@
 // Chains a timetable's trips into days of work for as few buses as possible.
 import cli
 import io
-import ./input
+import ./input { IgnoredRuns }
 import ./report
 import ./schedule { Schedule }
 import ./timetable { Minutes, Timetable }
@@ -25,33 +25,36 @@ fn read_file<T: Owned>(file: cli.File, parse: fn(Str) -> T fails input.BadLine) 
   parse(text) catch e { fail BadInput { message: "{file}: {e}" } }
 }
 
-fn read_timetable(options: Options) -> Timetable {
+fn read_timetable(options: Options) -> (Timetable, IgnoredRuns) {
   // The timetable is what the two files and the command line say.
   claim if succeeds {
-    result.recovery == options.recovery
+    (timetable, _) = result
+    timetable.recovery == options.recovery
       and (any io.read_text(path, _) returned contents {
-        path == options.trips.path() and input.lists_trips(contents, result.stops, result.trips)
+        path == options.trips.path()
+          and input.lists_trips(contents, timetable.stops, timetable.trips)
       })
       and any io.read_text(path, _) returned contents {
         path == options.empty_runs.path()
-          and input.lists_runs(contents, result.stops, result.empty_runs)
+          and input.lists_runs(contents, timetable.stops, timetable.empty_runs)
       }
   }
 
   var table = read_file(options.trips, text => input.read_trips(text, options.recovery))
   empty_runs = read_file(options.empty_runs, text => input.read_empty_runs(text, table.stops))
-  table.empty_runs = empty_runs
-  table
+  table.empty_runs = empty_runs.applied
+  (table, empty_runs.ignored)
 }
 
 fn main() -> u8 {
   // All that's written is the report on a checked schedule, for the timetable that was asked for.
   claim before io.write_stdout(printed) {
     any cli.read<Options>(_, _, _, _, _) returned asked {
-      any read_timetable(given) returned timetable {
-        any report.render(shown, shows_old_days) returned text {
+      any read_timetable(given) returned (timetable, left_out) {
+        any report.render(shown, shown_as_ignored, shows_old_days) returned text {
           identical(given, asked)
             and identical(shown.table, timetable)
+            and shown_as_ignored == left_out
             and shows_old_days == asked.old_days
             and printed == text
         }
@@ -68,12 +71,15 @@ fn main() -> u8 {
   claim if io.write_stdout returned _ { result == 0 } else { result != 0 or cli.report called }
 
   options = cli.read<Options>("fewer-buses") catch e { return cli.report(e) }
-  table = read_timetable(options) catch e { return io.report(2, "fewer-buses: {e.message}") }
+  (table, ignored) = read_timetable(options) catch e {
+    return io.report(2, "fewer-buses: {e.message}")
+  }
+
   schedule = Schedule.make(table) catch _ {
     return io.report(3, "fewer-buses: the plan failed its checks, which is a bug in this program")
   }
 
-  io.write_stdout(report.render(schedule, options.old_days)) catch e {
+  io.write_stdout(report.render(schedule, ignored, options.old_days)) catch e {
     return io.report(1, "fewer-buses: output was lost: {e}")
   }
 

@@ -2,12 +2,13 @@
 import unicode
 import ./bound { Bound, Role }
 import ./clock
+import ./input { IgnoredRuns }
 import ./plan { Plan, empty_driving, is_workable }
 import ./roster { Span, Line }
 import ./schedule { Schedule }
 import ./timetable { Stop, Timetable, Trip }
 
-pub fn render(schedule: Schedule, shows_old_days: Bool) -> Text {
+pub fn render(schedule: Schedule, ignored: IgnoredRuns, shows_old_days: Bool) -> Text {
   // Each plan's heading has its own days under it, and nothing else. No section is left out.
   claim if schedule.table.trips.size > 0 {
     new_days = "THE NEW PLAN\n" + days(schedule.table, schedule.trimmed) + "\n"
@@ -23,6 +24,7 @@ pub fn render(schedule: Schedule, shows_old_days: Bool) -> Text {
 
   var sections: List<Text> = [comparison(schedule)]
   if unlisted_runs(table) is some(warning) { sections.push(warning) }
+  if ignored.count > 0 { sections.push(ignored_runs(ignored)) }
   sections.push("THE NEW PLAN\n{days(table, schedule.trimmed)}")
   if shows_old_days {
     sections.push("THE OLD PLAN\n{days(table, schedule.old_plan)}")
@@ -111,6 +113,15 @@ fn unlisted_runs(table: Timetable) -> Text? {
     The plans and the bound assume that no bus can drive empty there.
 
     """
+}
+
+// A misspelled stop looks just like another timetable's, so only the reader can tell which it is.
+fn ignored_runs(ignored: IgnoredRuns) -> Text {
+  runs = ignored.count.with_noun("empty run", "empty runs")
+
+  // An empty first column indents the names by two spaces.
+  "The plans ignore {runs}. Check the spelling of each stop below, which no trip uses.\n"
+    + unicode.format_table(ignored.stops.map(stop => ["", stop]), [])
 }
 
 // The cells are those under Start, From, End and To.

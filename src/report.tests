@@ -1,7 +1,8 @@
 import ./samples
 
-fn report(trips: [Str], empty_runs: [Str]) -> Text {
-  render(Schedule.make(samples.written(trips, empty_runs, 0)), shows_old_days: false)
+fn report(trips: [Str], empty_runs: [Str], unused_stops: [Text] = []) -> Text {
+  ignored = IgnoredRuns { count: unused_stops.size, stops: unused_stops }
+  render(Schedule.make(samples.written(trips, empty_runs, 0)), ignored, shows_old_days: false)
 }
 
 expect report([], []) == "The timetable has no trips, so it needs no buses.\n"
@@ -38,4 +39,19 @@ test "the warning names a stop as the tables do" {
 test "a name can't forge a line or control the terminal" {
   text = report(["\"a\nforged\",\"X\nforged\",6:00,Y\u{1b}[2J,6:30"], [])
   expect not text.contains("\nforged") and not text.contains("\u{1b}")
+}
+
+test "an unused stop is shown as the tables would show it" {
+  (name, shown) = each(
+    ("Z\u{200f}", "Z"),
+    ("\u{200f} Z", " Z"),
+    ("Z \u{200f}", "Z "),
+    ("Old  Mill, Caf\u{e9}", "Old  Mill, Caf\u{e9}"),
+    ("Z\nTHE NEW PLAN", "Z\u{fffd}THE NEW PLAN"),
+    ("Z\u{1b}[2J", "Z\u{fffd}[2J"),
+  )
+
+  expect report(["a,X,6:00,\"{name}\",6:30"], []).contains("06:30  {shown}\n")
+  expect report(["a,X,6:00,X,6:30"], [], unused_stops: [name, "Y"])
+    .contains("which no trip uses.\n  {shown}\n  Y\n\nTHE NEW PLAN\n")
 }

@@ -6,7 +6,8 @@ import ./timetable { Minutes, Stop, Timetable, Trip }
 // Reads the rows of the two files, without their headers.
 pub fn written(trips: [Str], empty_runs: [Str], recovery: Minutes) -> Timetable {
   var table = input.read_trips("trip,from,departs,to,arrives\n{trips.join("\n")}", recovery)
-  table.empty_runs = input.read_empty_runs("from,to,minutes\n{empty_runs.join("\n")}", table.stops)
+  runs = input.read_empty_runs("from,to,minutes\n{empty_runs.join("\n")}", table.stops)
+  table.empty_runs = runs.applied
   table
 }
 
