@@ -73,6 +73,8 @@ The old Go test is also asked about every connection in the new plan, on every r
 **Proved** of the way from the files to the report, whenever one is printed for at least one trip:
 - The trips are the rows of the trips file, with the names, stops and times that they give. The
   empty runs are just those that the other file lists between those stops.
+- Each of that file's other rows is counted once as ignored. Every stop in them that no trip uses is
+  listed once, and no other stop is. The count and the list come just before the new plan (7).
 - No two trips, and no two stops, have names that read alike, and no empty run is left out because
   it names a stop by such a twin. Which names read alike is only tested.
 - What's printed is the report on a checked result for those files and that `--recovery`.
@@ -96,8 +98,10 @@ plan's days, and nothing else, under its own heading.
   are compared with an exhaustive search and an assignment solver too.
 - That the plan shown as the old one follows the old rule, and that the Go test agrees with the rule
   that's checked.
-- The order of the new plan's buses, the tables' headers and layout, and the rest of the text
-  around the tables, including the saving, the counts of trips and the warning about missing runs.
+- That adding runs for unused stops changes nothing in the report but the paragraph about them (8).
+- The order of the new plan's buses and of the unused stops, the tables' headers and layout, and the
+  rest of the text around the tables, including the saving, the counts of trips and the warning
+  about missing runs.
 
 test/city.py audits the built program's reports, on 300 small timetables and three of 22,000 trips.
 

@@ -72,10 +72,16 @@ pub spec fn lists_trip(text: [u8], row: Int, stops: [Text], trip: Trip) -> Bool 
     and clock.spells(value_at(text, row, "arrives"), trip.arrives)
 }
 
-// The trips are the file's rows, in order. No two trips' names read alike, nor two stops'.
+spec fn uses_stop(trips: [Trip], stop: Int) -> Bool {
+  any trip in trips { trip.from == stop or trip.to == stop }
+}
+
+// The trips are the file's rows, in order, and the stops are just those that they use. No two
+// trips' names read alike, nor two stops'.
 pub spec fn lists_trips(text: [u8], stops: [Text], trips: [Trip]) -> Bool {
   sheet_of(text).size == 1 + trips.size
     and (every at, trip in trips { lists_trip(text, at + 1, stops, trip) })
+    and (every stop in 0..stops.size { uses_stop(trips, stop) })
     and are_distinct(trips.map(trip => trip.id))
     and are_distinct(stops)
 }
@@ -91,6 +97,7 @@ pub fn read_trips(text: Str, recovery: Minutes) -> Timetable {
   while rows.next() {
     invariant rows.text == text and rows.number == trips.size
     invariant every at, trip in trips { lists_trip(text, at + 1, stops.names, trip) }
+    invariant every stop in 0..stops.names.size { uses_stop(trips, stop) }
     invariant ids.names == trips.map(trip => trip.id)
 
     id = rows.cell("trip")
@@ -144,10 +151,33 @@ pub data IgnoredRuns { count: Size, stops: List<Text> }
 
 pub data EmptyRuns { applied: Map<(Stop, Stop), Minutes>, ignored: IgnoredRuns }
 
+spec fn is_among(cell: [u8], names: [Text]) -> Bool {
+  any name in names { name == cell }
+}
+
+spec fn stays_within(text: [u8], row: Int, stops: [Text]) -> Bool {
+  is_among(value_at(text, row, "from"), stops) and is_among(value_at(text, row, "to"), stops)
+}
+
+// Each row that names anything but `stops` is counted once. Each such name is listed once, and
+// nothing else is.
+pub spec fn lists_ignored(text: [u8], stops: [Text], ignored: IgnoredRuns) -> Bool {
+  end = sheet_of(text).size
+  ignored.count == range_list(1, end).count(row => not stays_within(text, row, stops))
+    and (every row in 1..end { stays_within(text, row, stops + ignored.stops) })
+    and are_distinct(stops + ignored.stops)
+    and every name in ignored.stops {
+      any row in 1..end {
+        name == value_at(text, row, "from") or name == value_at(text, row, "to")
+      }
+    }
+}
+
 // Ignores runs to or from a stop that isn't in `stops`, so one file can serve many timetables.
 pub fn read_empty_runs(text: Str, stops: [Text]) -> EmptyRuns {
   proved require are_distinct(stops)
   claim if succeeds { lists_runs(text, stops, result.applied) }
+  claim if succeeds { lists_ignored(text, stops, result.ignored) }
 
   // So no row is left out that a reader would take for a run between these stops.
   claim if succeeds {
@@ -157,7 +187,7 @@ pub fn read_empty_runs(text: Str, stops: [Text]) -> EmptyRuns {
     }
   }
 
-  var numbers = Numbering {}, runs = Map<(Stop, Stop), Minutes>()
+  var numbers = Numbering {}, runs = Map<(Stop, Stop), Minutes>(), ignored_count = 0
   for at, name in stops {
     invariant numbers.names == stops[..at]
 
@@ -171,6 +201,12 @@ pub fn read_empty_runs(text: Str, stops: [Text]) -> EmptyRuns {
     invariant stops.is_prefix_of(numbers.names)
     invariant legs.size == rows.number
     invariant every leg, _ in runs { legs.has(leg) }
+    invariant ignored_count
+      == range_list(1, rows.number + 1).count(row => not stays_within(text, row, stops))
+    invariant every stop in stops.size..numbers.names.size {
+      any leg in legs { leg.0 == stop or leg.1 == stop }
+    }
+
     invariant every at, leg in legs {
       lists_run(text, at + 1, numbers.names, leg) and has_minutes(text, at + 1, runs.get(leg))
     }
@@ -179,11 +215,12 @@ pub fn read_empty_runs(text: Str, stops: [Text]) -> EmptyRuns {
     to = numbers.number(rows.cell("to")) else fail rows.refusal(:lookalike("to"))
     if runs.has((from, to)) { fail rows.refusal(:repeated_run) }
     runs[(from, to)] = parse_minutes(rows.cell("minutes")) else fail rows.refusal(:not_minutes)
+    if from >= stops.size or to >= stops.size { ignored_count += 1 }
     spec legs = legs + [(from, to)]
   }
 
   runs.retain((leg, _) => leg.0 < stops.size and leg.1 < stops.size)
-  ignored = IgnoredRuns { count: rows.number - runs.size, stops: numbers.names[stops.size..] }
+  ignored = IgnoredRuns { count: ignored_count, stops: numbers.names[stops.size..] }
   EmptyRuns { applied: runs, ignored }
 }
 

@@ -26,9 +26,9 @@ fn read_file<T: Owned>(file: cli.File, parse: fn(Str) -> T fails input.BadLine) 
 }
 
 fn read_timetable(options: Options) -> (Timetable, IgnoredRuns) {
-  // The timetable is what the two files and the command line say.
+  // The timetable is what the two files and the command line say, and no run is lost unseen.
   claim if succeeds {
-    (timetable, _) = result
+    (timetable, ignored) = result
     timetable.recovery == options.recovery
       and (any io.read_text(path, _) returned contents {
         path == options.trips.path()
@@ -37,6 +37,7 @@ fn read_timetable(options: Options) -> (Timetable, IgnoredRuns) {
       and any io.read_text(path, _) returned contents {
         path == options.empty_runs.path()
           and input.lists_runs(contents, timetable.stops, timetable.empty_runs)
+          and input.lists_ignored(contents, timetable.stops, ignored)
       }
   }
 

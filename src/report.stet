@@ -11,11 +11,12 @@ import ./timetable { Stop, Timetable, Trip }
 pub fn render(schedule: Schedule, ignored: IgnoredRuns, shows_old_days: Bool) -> Text {
   // Each plan's heading has its own days under it, and nothing else. No section is left out.
   claim if schedule.table.trips.size > 0 {
+    notice = if ignored.count > 0 { ignored_runs(ignored) + "\n" } else { "" }
     new_days = "THE NEW PLAN\n" + days(schedule.table, schedule.trimmed) + "\n"
     old_days = "THE OLD PLAN\n" + days(schedule.table, schedule.old_plan) + "\n"
     result.starts_with(comparison(schedule))
       and result.ends_with(
-        new_days + (if shows_old_days { old_days } else { "" }) + evidence(schedule)
+        notice + new_days + (if shows_old_days { old_days } else { "" }) + evidence(schedule)
       )
   }
 
@@ -117,6 +118,13 @@ fn unlisted_runs(table: Timetable) -> Text? {
 
 // A misspelled stop looks just like another timetable's, so only the reader can tell which it is.
 fn ignored_runs(ignored: IgnoredRuns) -> Text {
+  claim result.starts_with("The plans ignore " + decimal_with_commas(ignored.count) + " empty run")
+  claim any unicode.format_table(shown, _) returned text {
+    result.ends_with(text)
+      and shown.size == ignored.stops.size
+      and every at, stop in ignored.stops { shown[at] == ["", stop] }
+  }
+
   runs = ignored.count.with_noun("empty run", "empty runs")
 
   // An empty first column indents the names by two spaces.
