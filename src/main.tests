@@ -209,6 +209,20 @@ test "a timetable with no trips gets one line, though every run is ignored" with
   })
 }
 
+test "spaces around a column's name are dropped, in both files" with scenarios {
+  runs = " from , to , minutes , , \nMarket,Harbor,10,,\nHarbor,Market,10,,\n"
+  with_example(() => {
+    expect run_on(out_and_back.replace(",", ", "), runs) == one_bus_report([])
+  })
+}
+
+test "spaces don't set two columns' names apart" with scenarios {
+  trips = "trip,from,departs,to,arrives, from\na,Market,06:00,Harbor,06:30,Zoo\n"
+  with_example(() => {
+    expect run_on(trips, both_ways) == refusal("trips: line 1: two columns have the same name")
+  })
+}
+
 test "a plan that fails its checks isn't printed" with scenarios {
   Legacy.accepts.answer_next(false)
   with_example(() => {
