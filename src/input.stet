@@ -44,12 +44,12 @@ pub spec fn sheet_of(text: [u8]) -> List<List<List<u8>>> {
   csv.table_of(csv.without_bom(text, true), ',')
 }
 
-// What a row has in the column with this name, without the spaces around it.
+// What a row has in the column with this name. Spaces around either one don't count.
 pub spec fn value_at(text: [u8], row: Int, column: [u8]) -> [u8] {
   opaque
   header = sheet_of(text).first() else return []
   cells = sheet_of(text).get(row) else return []
-  at = header.find_where(name => name == column) else return []
+  at = header.find_where(name => name.trim() == column) else return []
   (cells.get(at) else []).trim()
 }
 

@@ -155,6 +155,66 @@ test "a file needs its header, but no rows" {
   expect read_empty_runs("from,to\n", []) fails BadLine { line: 1, problem: :no_column("minutes") }
 }
 
+// Adds a few columns, which may have no name or repeat one, and gives them all a new order.
+fn with_other_columns(columns: [(Text, Text)], edit rng: random.Rng) -> List<(Text, Text)> {
+  var all = copy columns
+  for _ in 0..rng.below(5) {
+    names: List<Text> = ["", "", "", "a note", "anote", columns[rng.below(columns.size)].0]
+    all.push((names[rng.below(names.size)], "other"))
+  }
+
+  rng.shuffle(edit all)
+  all
+}
+
+// A file with one row of values, in which any cell may have spaces around it, and quotes.
+fn padded_file(columns: [(Text, Text)], edit rng: random.Rng) -> Text {
+  spaces = ["", " ", " ", " \t "]
+  [columns.map(column => column.0), columns.map(column => column.1)]
+    .map(cells => {
+      cells
+        .map(cell => {
+          quote = ["", "\""][rng.below(2)]
+          "{quote}{spaces[rng.below(4)]}{cell}{spaces[rng.below(4)]}{quote}"
+        })
+        .join(",")
+    })
+    .join("\n")
+}
+
+fn repeats_a_name(columns: [(Text, Text)]) -> Bool {
+  columns.any(((name, _)) => name != "" and columns.count(other => other.0 == name) > 1)
+}
+
+const repeated_column = BadLine { line: 1, problem: :not_csv(:duplicate_column) }
+
+test "however a trips file is padded, it's read unless it repeats a column" (seed: u64) {
+  var rng = random.new(seed)
+  columns = with_other_columns(
+    [("trip", "a"), ("from", "X"), ("departs", "6:00"), ("to", "Y"), ("arrives", "6:30")],
+    edit rng,
+  )
+
+  text = padded_file(columns, edit rng)
+  if repeats_a_name(columns) {
+    expect refusal(() => { _ = read_trips(text, 0) }) == repeated_column
+  } else {
+    table = read_trips(text, 0)
+    expect table.trips.map(trip => named(trip, table.stops)) == [("a", "X", 360, "Y", 390)]
+  }
+}
+
+test "and so is a file of empty runs" (seed: u64) {
+  var rng = random.new(seed)
+  columns = with_other_columns([("from", "X"), ("to", "Y"), ("minutes", "5")], edit rng)
+  text = padded_file(columns, edit rng)
+  if repeats_a_name(columns) {
+    expect refusal(() => { _ = read_empty_runs(text, ["X", "Y"]) }) == repeated_column
+  } else {
+    expect read_empty_runs(text, ["X", "Y"]).applied.get((0, 1)) == 5
+  }
+}
+
 test "an empty run goes one way, and one for an unknown stop is left out" {
   runs = read_empty_runs("from,to,minutes\nY,X,12\nX,Z,4\nZ,Y,9\n", ["X", "Y"])
   expect runs.applied.size == 1 and runs.applied.get((1, 0)) == 12
