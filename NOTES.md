@@ -31,9 +31,10 @@
   Each goes to the lowest-numbered bus that can reach it, or else to a new bus.
 - A bus that is ready in the very minute of a departure can run it.
 - The new plan's buses are numbered in the order that they start work.
-- Columns are found by their exact names, with no spaces around them. Others are ignored, but no two
-  may share a name.
-- Spaces around a value are dropped, but case matters in the names of stops and trips.
+- Columns are found by their names. Others are ignored, but no two may share a name. Any number may
+  have no name.
+- Spaces around a value or a column's name are dropped, but case matters in the names of columns,
+  stops and trips.
 - The input is refused if two trips, or two stops in either file, have different names that read
   alike. Invisible characters, the kind or width of a space, and the way that an accent is encoded
   don't set two names apart.

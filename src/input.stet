@@ -268,10 +268,11 @@ fn looks_blank(text: Str) -> Bool {
 }
 
 // A file that's read a row at a time. `number` is the current row of its sheet.
-type Rows { reader: csv.Reader, text: ProofOnly<List<u8>>, number: Size }
+// It keeps the columns' names itself, as csv.named_reader refuses two whose names are just a space.
+type Rows { reader: csv.Reader, names: List<Text>, text: ProofOnly<List<u8>>, number: Size }
   claim @reader.separator_byte() == ',' and not @reader.is_exact()
   claim @number < sheet_of(@text).size
-  claim has_cells(@reader.names, sheet_of(@text)[0])
+  claim has_cells(@names, sheet_of(@text)[0].map(name => name.trim()))
   claim if not @reader.has_failed() {
     csv.table_of(@reader.remaining(), ',') == sheet_of(@text)[@number + 1..]
       and (@number == 0 or has_cells(@reader.row, sheet_of(@text)[@number]))
@@ -285,22 +286,28 @@ fn Rows.open(text: Str, columns: [Str]) -> Rows {
   require columns.size > 0
   claim if succeeds { result.text == text and result.number == 0 }
 
-  reader = csv.named_reader(text, ',') catch e { fail not_csv(e) }
+  var reader = csv.reader(text, ',')
+  _ = reader.next() catch e { fail not_csv(e) }
+  names: List<Text> = reader.row.map(name => name.trim())
+  named = names.filter(name => not name.is_empty())
+  if Set.of(named).size < named.size {
+    fail BadLine { line: reader.line, problem: :not_csv(:duplicate_column) }
+  }
 
   // Stray quotes can widen the header, so its own width is no guide.
-  if hides_a_row(reader.names, width: columns.size) {
+  if hides_a_row(reader.row, width: columns.size) {
     fail BadLine { line: reader.line, problem: :stray_quote }
   }
 
   for column in columns {
-    if not reader.names.has(column) {
+    if not names.has(column) {
       fail BadLine { line: reader.line, problem: :no_column(column) }
     }
   }
 
-  prove reader.names.has(columns[0])
-  proof csv.table_splits_at_first_record(reader.names, csv.without_bom(text, true), ',')
-  Rows { reader, text: proof_only(text.bytes), number: 0 }
+  prove names.has(columns[0])
+  reader.max_cells = names.size
+  Rows { reader, names, text: proof_only(text.bytes), number: 0 }
 }
 
 // Returns false if there are no more rows.
@@ -315,7 +322,8 @@ fn Rows.next(edit self) -> Bool {
   has_row = @reader.next() catch e { fail not_csv(e) }
   if has_row {
     @number += 1
-    if hides_a_row(@reader.row, width: @reader.names.size) { fail @refusal(:stray_quote) }
+    if @reader.row.size != @names.size { fail @refusal(:not_csv(:wrong_cell_count)) }
+    if hides_a_row(@reader.row, width: @names.size) { fail @refusal(:stray_quote) }
   }
 
   has_row
@@ -331,7 +339,9 @@ fn hides_a_row(cells: [Text], width: Size) -> Bool {
 }
 
 fn not_csv(error: csv.ParseError) -> BadLine {
-  BadLine { line: error.line, problem: :not_csv(error.kind) }
+  // The only limit on a row's cells is the header's width.
+  kind: csv.ErrorKind = if error.kind is :too_many_cells { :wrong_cell_count } else { error.kind }
+  BadLine { line: error.line, problem: :not_csv(kind) }
 }
 
 fn Rows.refusal(self, take problem: Problem) -> BadLine { BadLine { line: @reader.line, problem } }
@@ -340,7 +350,8 @@ fn Rows.cell(self, column: Str) -> Text {
   proved require @number > 0 and not @reader.has_failed()
   claim if succeeds { result == value_at(@text, @number, column) }
 
-  text = (@reader.get(column) else panic("Rows.open has checked the columns")).trim()
+  at = @names.find(column) else panic("Rows.open has checked the columns")
+  text = @reader.row[at].trim()
   if looks_blank(text) { fail @refusal(:blank(column)) }
   text
 }

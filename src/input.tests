@@ -54,6 +54,7 @@ test "a bad trip is refused with its line" {
     ("b,X,7:00,Y,7:00", Problem.takes_no_time),
     ("b,X,23:50,Y,00:10", Problem.takes_no_time),
     ("b,X,7:00,Y", Problem.not_csv(:wrong_cell_count)),
+    ("b,X,7:00,Y,7:30,", Problem.not_csv(:wrong_cell_count)),
   )
 
   text = "{trips_header}a,X,6:00,Y,6:30\n{row}\n"
@@ -243,6 +244,11 @@ test "two ditto marks don't make a trip vanish" {
 test "nor does a stray quote in the header" {
   text = "trip,from,departs,to,arrives,\"note\na,X\",6:00,Y,6:30,\n"
   expect read_trips(text, 0) fails BadLine { line: 1, problem: :stray_quote }
+}
+
+test "even if the line break that it swallows is at the end of a column's name" {
+  text = "from,to,\"minutes\n\",Y,5\n"
+  expect read_empty_runs(text, []) fails BadLine { line: 1, problem: :stray_quote }
 }
 
 // A file in which a few cells have a stray quote before them, after them or in their place.
