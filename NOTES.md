@@ -1,19 +1,7 @@
 # Notes
 
 ## Open questions
-- **Do depots count?** SPEC.md names none, so a bus starts at its first trip and ends at its last.
-  Driving from and to a depot isn't counted as empty driving.
-- **Are the recovery minutes the same after every trip?** They're taken to be, and the user has to
-  give them, since a default would quietly make plans too tight or too loose.
-- **May the new plan drive empty for longer than the old one?** It's taken that it may, since the
-  fleet comes first. The comparison shows it when it does.
-- **Can 00:05 mean after midnight?** It's taken as the start of the service day. If 24:05 was meant,
-  that trip may get a bus that's still out on a late one. An option could say when the day starts.
-- **Are names used in more than one alphabet?** A Latin A and a Cyrillic one make different names,
-  though they read alike, so mixing them up can cost a bus. The warning about missing runs is the
-  only sign. Names that mix alphabets could be refused, but real ones may do so.
-- **Should the floor on empty driving be printed?** SPEC.md only asks for the bound on buses, so it's
-  checked but not shown. It would add two numbers for each trip.
+None.
 
 ## Rules that must always hold
 1. Every trip is run exactly once, at its published time.

@@ -43,6 +43,16 @@ A made-up city of 22,000 trips takes about 8 seconds, and one of 51,000 about a 
 of empty runs matters too: 10,000 trips with a run between every two of 1,000 stops take about a
 minute and 1 GB.
 
+## Limits
+- 00:05 is the start of the service day, and 24:05 is after midnight. No option changes that.
+- Lookalike letters from different alphabets, such as a Latin A and a Cyrillic one, make different
+  names. A name may mix alphabets.
+- One recovery time applies to every trip, and `--recovery` is required.
+- The new plan may drive empty for longer than the old one, since the fleet comes first.
+- The floor on empty driving is checked, but isn't printed.
+- Driving to and from a depot isn't counted, for now. A bus starts at its first trip and ends at its
+  last.
+
 ## Checking the bound
 The report ends by calling some trips *key trips*, *later trips* or *bridges*. Check one thing: only
 a later trip or a bridge can follow a key trip or a later trip. A bus then has to run a bridge
