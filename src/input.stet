@@ -97,7 +97,6 @@ pub fn read_trips(text: Str, recovery: Minutes) -> Timetable {
   while rows.next() {
     invariant rows.text == text and rows.number == trips.size
     invariant every at, trip in trips { lists_trip(text, at + 1, stops.names, trip) }
-    invariant every stop in 0..stops.names.size { uses_stop(trips, stop) }
     invariant ids.names == trips.map(trip => trip.id)
 
     id = rows.cell("trip")
