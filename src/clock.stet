@@ -2,8 +2,16 @@
 import ./timetable { Time }
 
 // Whether `text` is this time as H:MM or HH:MM.
-pub spec fn spells(text: [u8], time: Int) -> Bool {
-  if not (4 <= text.size <= 5) { return false }
+pub spec fn spells(text: [u8], time: Int) -> Bool { text.size <= 5 and reads_as(text, time) }
+
+// The same with any number of hours, and a minus sign for a time before the service day.
+pub spec fn shows(text: [u8], time: Int) -> Bool {
+  if time >= 0 { return reads_as(text, time) }
+  text.size > 0 and text[0] == '-' and reads_as(text[1..], -time)
+}
+
+spec fn reads_as(text: [u8], time: Int) -> Bool {
+  if text.size < 4 { return false }
   hours = text[..text.size - 3]
   minutes = text[text.size - 2..]
   text[text.size - 3] == ':'
@@ -23,8 +31,17 @@ pub fn parse(text: Str) -> Time? {
   Time.of(hours * 60 + minutes)
 }
 
-pub fn format(time: Time) -> Text {
-  claim spells(result, time)
+// A run from or to the depot may lie outside the times that a trip can have.
+pub fn format(time: Int) -> Text {
+  claim shows(result, time)
+  claim if 0 <= time < 100 * 60 { spells(result, time) }
+
+  if time < 0 { "-" + hours_and_minutes(-time) } else { hours_and_minutes(time) }
+}
+
+fn hours_and_minutes(time: Int) -> Text {
+  require time >= 0
+  claim reads_as(result, time)
 
   "{(time / 60).zero_pad(2)}:{(time % 60).zero_pad(2)}"
 }
@@ -32,6 +49,9 @@ pub fn format(time: Time) -> Text {
 expect parse("6:05") == 365
 expect format(365) == "06:05"
 expect parse("25:10") == 1510
+expect format(-10) == "-00:10"
+expect format(-61) == "-01:01"
+expect format(6005) == "100:05"
 
 test "every time reads back as it was written" {
   for time in 0..100 * 60 { expect parse(format(time)) == time }
