@@ -4,47 +4,52 @@
 // every minute that it drives empty, and ends its day worth nothing. The search starts from the
 // highest worths that do that, and lowers a departure's whenever some bus could get there for less.
 // That lowers the worth of the bus that really runs it, which may in turn undercut others.
-import ./connections { Connections }
 import ./plan { Plan }
 import ./timetable { Timetable }
+import ./transfers { Transfers }
 import ./valuation { Valuation, Worth }
 
 // `plan` has to be workable. Returns none if the search shows that a better plan exists.
-pub fn valuation_for(table: Timetable, connections: Connections, plan: Plan) -> Valuation? {
+pub fn valuation_for(table: Timetable, transfers: Transfers, plan: Plan) -> Valuation? {
   // At this price, no saving in empty driving could pay for another bus.
   new_bus = Size(plan.empty_minutes(table))
-  var worths = List.filled(table.trips.size, Worth { at_start: new_bus, at_end: 0 })
+  var at_place = List<Int>.filled(transfers.onward.size, new_bus)
+  var at_end = List.filled(table.trips.size, 0)
   var previous = List<Size?>.filled(table.trips.size, none)
   for day in plan.days {
     for at in 1..day.size {
       previous[day[at]] = day[at - 1]
-      worths[day[at - 1]].at_end = new_bus - table.empty_minutes_between(day[at - 1], day[at])
+      at_end[day[at - 1]] = new_bus - table.empty_minutes_between(day[at - 1], day[at])
     }
   }
 
   // Each round tries the trips whose buses have lost worth since they were last tried.
-  var has_fallen = List.filled(table.trips.size, true)
+  var has_fallen = List.filled(table.trips.size, true), offers = List<(Size, Int)>()
   order = table.departure_order()
   while has_fallen.has(true) {
     for first in order {
       if not replace(edit has_fallen[first], false) { continue }
-      for earliest in connections.earliest[first] {
-        if worths[earliest].at_start <= worths[first].at_end { continue }
-        offer = worths[first].at_end + table.empty_minutes_between(first, earliest)
+      for hop in transfers.after_trip[first] {
+        offers.push((hop.place, at_end[first] + hop.minutes))
+      }
 
-        // The bus can wait, so a stop's later departures are never worth more than this one.
-        var candidate: Size? = earliest
-        while candidate is some(second) and worths[second].at_start > offer {
-          displaced = try previous[second]
-          worths[displaced].at_end -= worths[second].at_start - offer
-          if worths[displaced].at_end < 0 { return none }
-          worths[second].at_start = offer
-          has_fallen[displaced] = true
-          candidate = connections.next_departure[second]
-        }
+      while offers.pop() is some((place, offer)) {
+        // The places beyond this one have already had an offer that's as good.
+        if at_place[place] <= offer { continue }
+
+        displaced = try previous[place]
+        at_end[displaced] -= at_place[place] - offer
+        if at_end[displaced] < 0 { return none }
+        has_fallen[displaced] = true
+
+        at_place[place] = offer
+        for hop in transfers.onward[place] { offers.push((hop.place, offer + hop.minutes)) }
       }
     }
   }
+
+  worths =
+    List.filled_by(at_end.size, trip => Worth { at_start: at_place[trip], at_end: at_end[trip] })
 
   Valuation { new_bus, worths }
 }

@@ -1,10 +1,12 @@
+import ./connections { Connections }
 import ./legacy { Legacy, Service }
 import ./model
 import ./rematch
 import ./samples
 
 fn meets_a_floor(table: Timetable, plan: Plan) -> Bool {
-  valuation = valuation_for(table, Connections.find(table), plan) else return false
+  transfers = Transfers.of(table, Connections.find(table))
+  valuation = valuation_for(table, transfers, plan) else return false
   expect valuation.passes_check(table)
   expect valuation.least_empty_minutes(plan.fleet()) == plan.empty_minutes(table)
   true

@@ -3,7 +3,7 @@
 import ./timetable { Timetable, Trip }
 
 // The minutes that a bus drives empty between two trips, or none if it can't run them in turn.
-fn drive_between(table: Timetable, last: Trip, trip: Trip) -> Int? {
+pub fn drive_between(table: Timetable, last: Trip, trip: Trip) -> Int? {
   listed = table.empty_runs.get((last.to, trip.from))
   if listed is none and last.to != trip.from { return none }
   drive = listed else 0

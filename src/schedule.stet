@@ -7,6 +7,7 @@ import ./legacy { Legacy, Service }
 import ./plan { Plan, empty_driving, is_workable }
 import ./rematch { Rematched }
 import ./timetable { Timetable }
+import ./transfers { Transfers }
 import ./trim
 import ./valuation { Valuation, floor_for, is_fair, no_plan_drives_less }
 
@@ -66,13 +67,14 @@ pub fn Schedule.make(table: Timetable) -> Schedule {
 
   connections = Connections.find(table)
   rematched = rematch.minimize_fleet(table, connections, old_plan)
-  trimmed = trim.least_empty_driving(table, connections, rematched.plan.fleet())
+  transfers = Transfers.of(table, connections)
+  trimmed = trim.least_empty_driving(table, transfers, rematched.plan.fleet())
 
   // The searches infer most connections from an earlier one, so the old test has the last word.
   if not Legacy.accepts(service, trimmed.days) { fail FailedCheck {} }
   if not trimmed.passes_check(table) { fail FailedCheck {} }
 
-  valuation = appraise.valuation_for(table, connections, trimmed) else fail FailedCheck {}
+  valuation = appraise.valuation_for(table, transfers, trimmed) else fail FailedCheck {}
   Schedule.checked(table, old_plan, rematched, trimmed, valuation) else fail FailedCheck {}
 }
 

@@ -1,94 +1,105 @@
 // Chooses the connections that drive empty for the fewest minutes, for a fleet of a given size.
 //
 // This is a minimum-cost flow, in which each unit is a connection. It goes from the source to a
-// trip's arrival, drives to a departure that it can catch, waits there for as many departures as it
-// likes, and runs one on its way to the sink. Fixing the total flow fixes the fleet.
+// trip's arrival, hops from there to a departure, and runs it on its way to the sink. Fixing the
+// total flow fixes the fleet.
 import graph
-import ./connections { Connections }
 import ./plan { Plan }
 import ./timetable { Timetable }
+import ./transfers { Hop, Transfers }
 
 // Each move is an edge of the network.
 type Move =
   | finish(trip: Size)
-  | drive(first: Size, second: Size)
-  | wait(missed: Size, next: Size)
+  | leave(trip: Size, hop: Hop)
+  | go_on(place: Size, hop: Hop)
   | run(trip: Size)
 
 const source = 0
 const sink = 1
 
-fn arrival(trip: Size) -> Int { 2 + 2 * trip }
-fn departure(trip: Size) -> Int { 3 + 2 * trip }
+fn arrival_node(trip: Size) -> Int { 2 + 2 * trip }
+fn place_node(place: Size) -> Int { 3 + 2 * place }
 
 fn Move.edge(self) -> (Int, Int) {
   match self {
-    :finish(trip) => (source, arrival(trip))
-    :drive(first, second) => (arrival(first), departure(second))
-    :wait(missed, next) => (departure(missed), departure(next))
-    :run(trip) => (departure(trip), sink)
+    :finish(trip) => (source, arrival_node(trip))
+    :leave(trip, hop) => (arrival_node(trip), place_node(hop.place))
+    :go_on(place, hop) => (place_node(place), place_node(hop.place))
+    :run(trip) => (place_node(trip), sink)
   }
 }
 
 fn Move.capacity(self, fleet: Size) -> u32 {
-  if self is :wait(_, _) { u32(fleet) } else { 1 }
+  if self is :go_on(_, _) { u32(fleet) } else { 1 }
 }
 
-fn Move.cost(self, table: Timetable) -> u32 {
-  if self is :drive(first, second) { u32(table.empty_minutes_between(first, second)) } else { 0 }
+fn Move.cost(self) -> u32 {
+  match self {
+    :leave(_, hop) | :go_on(_, hop) => u32(hop.minutes)
+    :finish(_) | :run(_) => 0
+  }
 }
 
 // Some workable plan has to have exactly `fleet` buses.
-pub fn least_empty_driving(table: Timetable, connections: Connections, fleet: Size) -> Plan {
-  moves = all_moves(connections)
-  network = graph.Network.from_edges(2 + 2 * table.trips.size, moves.map(move => move.edge()))
+pub fn least_empty_driving(table: Timetable, transfers: Transfers, fleet: Size) -> Plan {
+  moves = all_moves(transfers)
+  network = graph.Network.from_edges(2 + 2 * transfers.onward.size, moves.map(move => move.edge()))
     else panic("the network has at most 2^30 edges")
 
   flow = network.min_cost_flow(
     source,
     sink,
     capacities: moves.map(move => move.capacity(fleet)),
-    costs: moves.map(move => move.cost(table)),
+    costs: moves.map(move => move.cost()),
     max_total: table.trips.size - fleet,
   )
 
-  Plan.chained(table, links_in(table, moves, flow.edge_flows))
+  Plan.chained(table, links_in(table, transfers, moves, flow.edge_flows))
 }
 
-fn all_moves(connections: Connections) -> List<Move> {
+fn all_moves(transfers: Transfers) -> List<Move> {
   var moves = List<Move>()
-  for trip, followers in connections.earliest {
+  for trip, hops in transfers.after_trip {
     moves.push(:finish(trip))
-    for follower in followers { moves.push(:drive(trip, follower)) }
-    if connections.next_departure[trip] is some(next) { moves.push(:wait(trip, next)) }
+    for hop in hops { moves.push(:leave(trip, hop)) }
+    for hop in transfers.onward[trip] { moves.push(:go_on(trip, hop)) }
     moves.push(:run(trip))
   }
 
   moves
 }
 
+// What the flow does at a place.
+type Traffic {
+  arriving: List<Size> = [],  // The trips whose buses come straight here.
+  runs_trip: Bool = false,    // Whether a bus has yet to leave on the place's trip.
+  going_on: List<Size> = [],  // The next place of each bus that has yet to go on.
+}
+
 // Returns what each trip's bus runs next. The flow doesn't say which of the buses at a stop takes a
-// departure, so they queue for it.
-fn links_in(table: Timetable, moves: [Move], flows: [u32]) -> List<Size?> {
-  var in_time_for = List.filled(table.trips.size, List<Size>())
-  var takes_waiting_bus = List.filled(table.trips.size, false)
+// departure, so the one that got there first does.
+fn links_in(table: Timetable, transfers: Transfers, moves: [Move], flows: [u32]) -> List<Size?> {
+  var traffic = List.filled(transfers.onward.size, Traffic {})
   for index, move in moves {
     if flows[index] == 0 { continue }
     match move {
-      :drive(first, second) => in_time_for[second].push(first)
-      :run(trip) => takes_waiting_bus[trip] = true
-      :finish(_) | :wait(_, _) => {}
+      :leave(trip, hop) => traffic[hop.place].arriving.push(trip)
+      :go_on(place, hop) => traffic[place].going_on.grow_by(flows[index], hop.place)
+      :run(trip) => traffic[trip].runs_trip = true
+      :finish(_) => {}
     }
   }
 
   var next = List<Size?>.filled(table.trips.size, none)
-  var queues = List.filled(table.stops.size, Deque<Size>())
-  for trip in table.departure_order() {
-    edit queue = queues[table.trips[trip].from]
-    for first in in_time_for[trip] { queue.push_back(first) }
-    if takes_waiting_bus[trip] {
-      first = queue.pop_front() else panic("no more flow leaves a stop than has reached it")
-      next[first] = trip
+  for start in table.departure_order() {
+    for first in replace(edit traffic[start].arriving, []) {
+      var place = start
+      while not replace(edit traffic[place].runs_trip, false) {
+        place = traffic[place].going_on.pop() else panic("all flow that reaches a place leaves it")
+      }
+
+      next[first] = place
     }
   }
 

@@ -1,8 +1,9 @@
+import ./connections { Connections }
 import ./model
 import ./samples
 
 fn trim(table: Timetable, fleet: Int) -> Plan {
-  trimmed = least_empty_driving(table, Connections.find(table), fleet)
+  trimmed = least_empty_driving(table, Transfers.of(table, Connections.find(table)), fleet)
   expect trimmed.passes_check(table) and trimmed.fleet() == fleet
   trimmed
 }

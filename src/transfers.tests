@@ -1,0 +1,24 @@
+import ./model
+import ./samples
+
+// The fewest minutes in which these hops, and those beyond them, reach each trip.
+fn Transfers.cheapest(self, hops: [Hop]) -> List<Int?> {
+  var best = List<Int?>.filled(@onward.size, none)
+  var reached: List<(Size, Int)> = hops.map(hop => (hop.place, Int(hop.minutes)))
+  while reached.pop() is some((place, minutes)) {
+    if best[place] is some(known) and known <= minutes { continue }
+    best[place] = minutes
+    for hop in @onward[place] { reached.push((hop.place, minutes + hop.minutes)) }
+  }
+
+  best[..@after_trip.size]
+}
+
+test "the cheapest hops between two trips take the minutes that the rules give" (seed: u64) {
+  table = samples.drawn(seed, 40)
+  transfers = Transfers.of(table, Connections.find(table))
+  for first, trip in table.trips {
+    expect transfers.cheapest(transfers.after_trip[first])
+      == table.trips.map(second => model.drive_between(table, trip, second))
+  }
+}
