@@ -1,7 +1,7 @@
 import ./samples
 
 test "the connections are exactly those that the spec's rule allows" (seed: u64) {
-  table = samples.drawn(seed, 20)
+  table = samples.each_kind(seed, 20)
   connections = Connections.find(table)
   for first, trip in table.trips {
     var follows = List.filled(table.trips.size, false)

@@ -2,7 +2,7 @@
 import ./timetable { Minutes, Stop, Timetable }
 
 pub data Journey { from: Stop, departs: Minutes, to: Stop, arrives: Minutes }
-pub data EmptyRun { from: Stop, to: Stop, minutes: Minutes }
+pub data EmptyRun { from: Stop, to: Stop, minutes: Size }
 
 // A timetable without its names. Each journey has the index of the trip that it stands for.
 pub data Service { journeys: List<Journey>, empty_runs: List<EmptyRun>, recovery: Minutes }
@@ -15,13 +15,32 @@ pub fn Service.of(table: Timetable) -> Service {
       to: trip.to,
       arrives: trip.arrives,
     }),
-    empty_runs: table.empty_runs.map((leg, minutes) => EmptyRun {
-      from: leg.0,
-      to: leg.1,
-      minutes,
-    }),
+    empty_runs: quickest_runs(table),
     recovery: table.recovery,
   }
+}
+
+// The old test knows nothing of depots, so it's given a visit as a single run, wherever that's the
+// quicker way or the only one.
+fn quickest_runs(table: Timetable) -> List<EmptyRun> {
+  if table.depot is none {
+    return table.empty_runs.map(((from, to), minutes) => EmptyRun { from, to, minutes })
+  }
+
+  starts = table.start_stops()
+  var runs = List<EmptyRun>()
+  for from in table.end_stops() {
+    for to in starts {
+      visit = table.visit_minutes(from, to) else panic("the depot's runs are listed")
+      runs.push(EmptyRun {
+        from,
+        to,
+        minutes: min(visit, table.empty_minutes(from, to) else visit),
+      })
+    }
+  }
+
+  runs
 }
 
 pub port Legacy {

@@ -6,7 +6,7 @@ test "the old plan takes the first bus that's available, and not the best" {
 }
 
 test "the old plan follows its rule" (seed: u64, trip_count: u8) {
-  table = samples.drawn(seed, trip_count)
+  table = samples.each_kind(seed, trip_count)
   expect Legacy.first_available(Service.of(table)) == model.old_days(table)
 }
 
@@ -31,7 +31,7 @@ test "a timetable with no trips needs no bus" {
 }
 
 test "the old test agrees with the spec's rule on every pair of trips" (seed: u64) {
-  table = samples.drawn(seed, 6)
+  table = samples.each_kind(seed, 6)
   service = Service.of(table)
   for i, first in table.trips {
     for j, second in table.trips {

@@ -1,9 +1,30 @@
 // Slow, plain versions of the plans. They're written from the words of SPEC.md and NOTES.md, and
 // call none of the program's functions.
-import ./timetable { Timetable, Trip }
+import ./timetable { Stop, Timetable, Trip }
+
+// A pull-out or a pull-in.
+fn pull(table: Timetable, from: Stop, to: Stop) -> Int {
+  if from == to { return 0 }
+  table.empty_runs.get((from, to)) else panic("the samples list the depot's runs")
+}
 
 // The minutes that a bus drives empty between two trips, or none if it can't run them in turn.
 pub fn drive_between(table: Timetable, last: Trip, trip: Trip) -> Int? {
+  match (direct_between(table, last, trip), visit_between(table, last, trip)) {
+    (some(direct), some(visit)) => if visit < direct { visit } else { direct }
+    (direct, none) => direct
+    (none, visit) => visit
+  }
+}
+
+fn visit_between(table: Timetable, last: Trip, trip: Trip) -> Int? {
+  depot = (try table.depot).stop
+  turning = table.empty_runs.get((depot, depot)) else 0
+  drive = pull(table, last.to, depot) + turning + pull(table, depot, trip.from)
+  if last.arrives + table.recovery + drive > trip.departs { none } else { drive }
+}
+
+fn direct_between(table: Timetable, last: Trip, trip: Trip) -> Int? {
   listed = table.empty_runs.get((last.to, trip.from))
   if listed is none and last.to != trip.from { return none }
   drive = listed else 0

@@ -26,7 +26,7 @@ test "one more minute of recovery breaks a connection that had none to spare" {
 }
 
 test "the old plan is workable" (seed: u64, trip_count: u8) {
-  table = samples.drawn(seed, trip_count)
+  table = samples.each_kind(seed, trip_count)
   expect Plan { days: Legacy.first_available(Service.of(table)) }.passes_check(table)
 }
 

@@ -28,12 +28,12 @@ test "a path can run through every bus" {
 }
 
 test "the fleet is the smallest that trying everything finds" (seed: u64) {
-  table = samples.drawn(seed, 8)
+  table = samples.each_kind(seed, 8)
   expect rematch(table).plan.fleet() == model.best(table).0
 }
 
 test "the plan is workable, and meets a sound bound" (seed: u64, trip_count: u8) {
-  table = samples.drawn(seed, trip_count)
+  table = samples.each_kind(seed, trip_count)
   found = rematch(table)
   expect found.plan.passes_check(table) and found.bound.passes_check(table)
   expect found.plan.fleet() == found.bound.fewest_buses()

@@ -95,9 +95,9 @@ fn totals_row(name: Str, table: Timetable, plan: Plan) -> List<Text> {
 
 // A misspelled stop or a forgotten row can cost a bus, and the bound would still hold.
 fn unlisted_runs(table: Timetable) -> Text? {
-  starts = Set.of(table.trips.map(trip => trip.from))
+  starts = table.start_stops()
   var count = 0, example: (Stop, Stop)? = none
-  for from in Set.of(table.trips.map(trip => trip.to)) {
+  for from in table.end_stops() {
     for to in starts {
       if table.empty_minutes(from, to) is not none { continue }
       count += 1

@@ -1,7 +1,7 @@
 // Timetables that the tests share.
 import random
 import ./input
-import ./timetable { Minutes, Stop, Timetable, Trip }
+import ./timetable { Depot, Minutes, Stop, Timetable, Trip }
 
 // Reads the rows of the two files, without their headers.
 pub fn written(trips: [Str], empty_runs: [Str], recovery: Minutes) -> Timetable {
@@ -60,4 +60,27 @@ pub fn drawn(seed: u64, trip_count: Size) -> Timetable {
 
   stops = List.filled_by(stop_count, stop => "s{stop}")
   Timetable { stops, trips, empty_runs, recovery: rng.below(3) }
+}
+
+// Adds a depot, which may be one of the timetable's stops and may have a turning time.
+pub fn with_depot(take table: Timetable, seed: u64) -> Timetable {
+  var rng = random.new(~seed)
+  depot = rng.below(table.stops.size + 1)
+  if depot == table.stops.size { table.stops.push("Yard") }
+
+  longest_pull = rng.below(9)
+  for stop in 0..table.stops.size {
+    if stop == depot and rng.below(2) == 0 { continue }
+    table.empty_runs[(depot, stop)] = rng.below(longest_pull + 1)
+    table.empty_runs[(stop, depot)] = rng.below(longest_pull + 1)
+  }
+
+  table.depot = Depot { stop: depot }
+  table
+}
+
+// The test that calls this runs on a drawn timetable, and again with a depot.
+pub fn each_kind(seed: u64, trip_count: Size) -> Timetable {
+  table = drawn(seed, trip_count)
+  if each(false, true) { with_depot(table, seed) } else { table }
 }

@@ -12,18 +12,62 @@ pub type Stop = Size
 pub data Trip { id: Text, from: Stop, departs: Time, to: Stop, arrives: Time }
   where departs < arrives
 
+pub data Depot { stop: Stop }
+
 // Other modules refer to a trip by its index in `trips`.
 pub data Timetable {
   stops: List<Text>,
   trips: List<Trip>,
   empty_runs: Map<(Stop, Stop), Minutes>,
   recovery: Minutes,
+  depot: Depot? = none,
 }
 
 // Returns none if a bus can't drive empty between these stops.
 pub fn Timetable.empty_minutes(self, from: Stop, to: Stop) -> Minutes? {
   if @empty_runs.get((from, to)) is some(minutes) { return minutes }
   if from == to { 0 } else { none }
+}
+
+// A pull-out or a pull-in has no turning time. Returns none if it needs a run that isn't listed.
+pub fn Timetable.pull_minutes(self, from: Stop, to: Stop) -> Minutes? {
+  if from == to { 0 } else { @empty_runs.get((from, to)) }
+}
+
+pub fn Timetable.turning_minutes(self, stop: Stop) -> Minutes {
+  @empty_runs.get((stop, stop)) else 0
+}
+
+// Returns none if a bus can't go between these stops by way of the depot.
+pub fn Timetable.visit_minutes(self, from: Stop, to: Stop) -> Int? {
+  claim result == listed_visit(self, from, to)
+
+  depot = (try @depot).stop
+  pull_in = try @pull_minutes(from, depot)
+  pull_out = try @pull_minutes(depot, to)
+  pull_in + @turning_minutes(depot) + pull_out
+}
+
+// A visit is a pull-in, the depot's turning time and a pull-out. Only a pull between two different
+// stops needs a listed run.
+pub spec fn listed_visit(table: Timetable, from: Stop, to: Stop) -> Int? {
+  depot = (try table.depot).stop
+  pull_in: Int = if from == depot { 0 } else { try table.empty_runs.get((from, depot)) }
+  pull_out: Int = if to == depot { 0 } else { try table.empty_runs.get((depot, to)) }
+  pull_in + (table.empty_runs.get((depot, depot)) else 0) + pull_out
+}
+
+// Whether a bus that's ready at one stop has time to visit the depot before it's due at another.
+pub spec fn can_visit(table: Timetable, from: Stop, ready: Int, to: Stop, due: Int) -> Bool {
+  listed_visit(table, from, to) is some(minutes) and ready + minutes <= due
+}
+
+// Or to go directly, by a listed run unless it's there already.
+pub spec fn can_go_directly(table: Timetable, from: Stop, ready: Int, to: Stop, due: Int) -> Bool {
+  match table.empty_runs.get((from, to)) {
+    some(minutes) => ready + minutes <= due
+    none => from == to and ready <= due
+  }
 }
 
 // For two trips that are known to connect.
@@ -36,21 +80,28 @@ pub fn Timetable.allows(self, first: Trip, second: Trip) -> Bool {
   // A bus is never on two trips at once, and never loses its recovery minutes.
   claim if result { first.departs < first.arrives <= second.departs - @recovery }
 
-  // It only changes stops by a listed run, which it has time for.
+  // It only changes stops by a listed run or a visit, which it has time for.
+  spec ready = first.arrives + @recovery
   claim if result and first.to != second.from {
-    @empty_runs.get((first.to, second.from)) is some(minutes)
-      and first.arrives + @recovery + minutes <= second.departs
+    (@empty_runs.get((first.to, second.from)) is some(minutes)
+        and ready + minutes <= second.departs)
+      or can_visit(self, first.to, ready, second.from, second.departs)
   }
 
   // Nothing else rules a connection out.
-  claim result == match @empty_runs.get((first.to, second.from)) {
-    some(minutes) => first.arrives + @recovery + minutes <= second.departs
-    none => first.to == second.from and first.arrives + @recovery <= second.departs
-  }
+  claim result
+    == (can_go_directly(self, first.to, ready, second.from, second.departs)
+      or can_visit(self, first.to, ready, second.from, second.departs))
 
   spare = second.departs - first.arrives - @recovery
-  spare >= 0 and @empty_minutes(first.to, second.from) is some(needed) and needed <= spare
+  if spare < 0 { return false }
+  if @empty_minutes(first.to, second.from) is some(direct) and direct <= spare { return true }
+  @visit_minutes(first.to, second.from) is some(visit) and visit <= spare
 }
+
+// The stops where trips start, and those where they end.
+pub fn Timetable.start_stops(self) -> Set<Stop> { Set.of(@trips.map(trip => trip.from)) }
+pub fn Timetable.end_stops(self) -> Set<Stop> { Set.of(@trips.map(trip => trip.to)) }
 
 // The trips' indexes in order of departure. Trips that leave together keep the file's order.
 pub fn Timetable.departure_order(self) -> List<Size> {
