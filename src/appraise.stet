@@ -11,15 +11,14 @@ import ./valuation { Valuation, Worth }
 
 // `plan` has to be workable. Returns none if the search shows that a better plan exists.
 pub fn valuation_for(table: Timetable, transfers: Transfers, plan: Plan) -> Valuation? {
-  // At this price, no saving in empty driving could pay for another bus.
-  new_bus = Size(plan.empty_minutes(table))
-  var at_place = List<Int>.filled(transfers.onward.size, new_bus)
-  var at_end = List.filled(table.trips.size, 0)
+  new_bus = price_of_a_bus(table, plan)
+  var at_place = List.filled_by(table.trips.size, trip => new_bus + table.pull_out_minutes(trip))
+  var at_end = List.filled_by(table.trips.size, trip => -table.pull_in_minutes(trip))
   var previous = List<Size?>.filled(table.trips.size, none)
   for day in plan.days {
     for at in 1..day.size {
       previous[day[at]] = day[at - 1]
-      at_end[day[at - 1]] = new_bus - table.empty_minutes_between(day[at - 1], day[at])
+      at_end[day[at - 1]] = at_place[day[at]] - table.empty_minutes_between(day[at - 1], day[at])
     }
   }
 
@@ -39,7 +38,7 @@ pub fn valuation_for(table: Timetable, transfers: Transfers, plan: Plan) -> Valu
 
         displaced = try previous[place]
         at_end[displaced] -= at_place[place] - offer
-        if at_end[displaced] < 0 { return none }
+        if at_end[displaced] < -table.pull_in_minutes(displaced) { return none }
         has_fallen[displaced] = true
 
         at_place[place] = offer
@@ -52,4 +51,14 @@ pub fn valuation_for(table: Timetable, transfers: Transfers, plan: Plan) -> Valu
     List.filled_by(at_end.size, trip => Worth { at_start: at_place[trip], at_end: at_end[trip] })
 
   Valuation { new_bus, worths }
+}
+
+// At this price, no saving in empty driving could pay for another bus, which can only save what's
+// driven between trips. Counting the runs at the ends of a day too could overflow the floor.
+fn price_of_a_bus(table: Timetable, plan: Plan) -> Size {
+  at_ends = plan.days.sum(day => {
+    table.pull_out_minutes(day[0]) + table.pull_in_minutes(day[day.size - 1])
+  })
+
+  Size(plan.empty_minutes(table) - at_ends)
 }

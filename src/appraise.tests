@@ -31,7 +31,7 @@ test "nor for a bus that drives further than an idle one would" {
 
 // Rematching gives the smallest fleet, but only sometimes the least empty driving.
 test "a plan has a valuation just when trying everything finds none better" (seed: u64) {
-  table = samples.drawn(seed, 8)
+  table = samples.each_kind(seed, 8)
   old_plan = Plan { days: Legacy.first_available(Service.of(table)) }
   plan = rematch.minimize_fleet(table, Connections.find(table), old_plan).plan
   expect meets_a_floor(table, plan) == (plan.empty_minutes(table) == model.best(table).1)

@@ -8,6 +8,14 @@ fn pull(table: Timetable, from: Stop, to: Stop) -> Int {
   table.empty_runs.get((from, to)) else panic("the samples list the depot's runs")
 }
 
+pub fn pull_out(table: Timetable, trip: Trip) -> Int {
+  if table.depot is some(depot) { pull(table, depot.stop, trip.from) } else { 0 }
+}
+
+pub fn pull_in(table: Timetable, trip: Trip) -> Int {
+  if table.depot is some(depot) { pull(table, trip.to, depot.stop) } else { 0 }
+}
+
 // The minutes that a bus drives empty between two trips, or none if it can't run them in turn.
 pub fn drive_between(table: Timetable, last: Trip, trip: Trip) -> Int? {
   match (direct_between(table, last, trip), visit_between(table, last, trip)) {
@@ -55,8 +63,9 @@ pub fn best(table: Timetable) -> (Int, Int) {
 
 // `buses` has the trip that each bus has just run.
 fn best_for_rest(table: Timetable, trips: [Trip], buses: [Trip]) -> (Int, Int) {
-  trip = trips.first() else return (buses.size, 0)
-  var options: List<(Int, Int)> = [best_for_rest(table, trips[1..], buses + [trip])]
+  trip = trips.first() else return (buses.size, buses.sum(last => pull_in(table, last)))
+  with_new_bus = best_for_rest(table, trips[1..], buses + [trip])
+  var options: List<(Int, Int)> = [(with_new_bus.0, with_new_bus.1 + pull_out(table, trip))]
   for bus, last in buses {
     drive = drive_between(table, last, trip) else continue
     var moved = copy buses

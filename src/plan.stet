@@ -1,5 +1,5 @@
 // What makes a plan workable, however it was made.
-import ./timetable { Timetable }
+import ./timetable { Timetable, Trip, can_go_directly, can_visit, listed_visit }
 
 // Each day is one bus's trips, in the order that it runs them. A plan holds no times of its own, so
 // it can't move a trip from its published time.
@@ -28,16 +28,49 @@ pub proof fn runs_each_once(table: Timetable, plan: Plan) {
   prove every trip in 0..table.trips.size { all_run.count_of(trip) == all_trips.count_of(trip) }
 }
 
-// The minutes that are listed for the drive between two trips, or 0 if none are.
+// If there's time for both ways, a bus goes directly unless the visit has fewer empty minutes.
+pub spec fn visits(table: Timetable, first: Trip, second: Trip) -> Bool {
+  ready = first.arrives + table.recovery
+  if not can_visit(table, first.to, ready, second.from, second.departs) { return false }
+  if not can_go_directly(table, first.to, ready, second.from, second.departs) { return true }
+
+  direct = table.empty_runs.get((first.to, second.from)) else 0
+  (listed_visit(table, first.to, second.from) else 0) < direct
+}
+
+// The minutes that are listed for the way that a bus goes between two trips, or 0 if none are.
 pub spec fn listed_minutes(table: Timetable, first: Size, second: Size) -> Int {
   if first >= table.trips.size or second >= table.trips.size { return 0 }
-  table.empty_runs.get((table.trips[first].to, table.trips[second].from)) else 0
+  (from, to) = (table.trips[first].to, table.trips[second].from)
+  if visits(table, table.trips[first], table.trips[second]) {
+    listed_visit(table, from, to) else 0
+  } else {
+    table.empty_runs.get((from, to)) else 0
+  }
+}
+
+// The same for the run from the depot to a trip, and for the one back from it.
+pub spec fn listed_pull_out(table: Timetable, trip: Size) -> Int {
+  (some(depot), some(served)) = (table.depot, table.trips.get(trip)) else return 0
+  if served.from == depot.stop { 0 } else { table.empty_runs.get((depot.stop, served.from)) else 0 }
+}
+
+pub spec fn listed_pull_in(table: Timetable, trip: Size) -> Int {
+  (some(depot), some(served)) = (table.depot, table.trips.get(trip)) else return 0
+  if served.to == depot.stop { 0 } else { table.empty_runs.get((served.to, depot.stop)) else 0 }
+}
+
+// How long a bus has driven empty by the end of the last of these trips.
+pub spec fn empty_driving_until(table: Timetable, trips: [Size]) -> Int {
+  if trips.size == 0 { return 0 }
+  last = trips.size - 1
+  if last == 0 { return listed_pull_out(table, trips[0]) }
+  empty_driving_until(table, trips[..last]) + listed_minutes(table, trips[last - 1], trips[last])
 }
 
 pub spec fn empty_driving_in(table: Timetable, day: [Size]) -> Int {
-  if day.size < 2 { return 0 }
-  last = day.size - 1
-  empty_driving_in(table, day[..last]) + listed_minutes(table, day[last - 1], day[last])
+  last = day.last() else return 0
+  empty_driving_until(table, day) + listed_pull_in(table, last)
 }
 
 pub spec fn empty_driving(table: Timetable, days: [List<Size>]) -> Int {
@@ -77,26 +110,27 @@ fn has_each_once(trips: [Size], trip_count: Size) -> Bool {
 }
 
 // Chains trips into days, given the trip that each one's bus runs next. The buses are numbered in
-// the order that they start work.
+// the order that they start work, and by the file's order if they start together.
 pub fn Plan.chained(table: Timetable, next: [Size?]) -> Plan {
   var starts_day = List.filled(table.trips.size, true), days = List<List<Size>>()
   for link in next {
     if link is some(second) { starts_day[second] = false }
   }
 
-  for first in table.departure_order() {
+  for first in 0..table.trips.size {
     if not starts_day[first] { continue }
     var day: List<Size> = [first]
     while next[day[day.size - 1]] is some(second) { day.push(second) }
     days.push(day)
   }
 
+  days.sort_by_int(day => table.trips[day[0]].departs - table.pull_out_minutes(day[0]))
   Plan { days }
 }
 
 pub fn Plan.fleet(self) -> Size { @days.size }
 
-// The minutes that a workable plan's buses drive empty between trips.
+// The minutes that a workable plan's buses drive empty.
 pub fn Plan.empty_minutes(self, table: Timetable) -> Int {
   claim result == empty_driving(table, @days)
 
@@ -106,12 +140,13 @@ pub fn Plan.empty_minutes(self, table: Timetable) -> Int {
 fn empty_minutes_in(table: Timetable, day: [Size]) -> Int {
   claim result == empty_driving_in(table, day)
 
-  var total = 0
+  if day.is_empty() { return 0 }
+  var total: Int = table.pull_out_minutes(day[0])
   for at in 1..day.size {
-    invariant total == empty_driving_in(table, day.first_items(at))
+    invariant total == empty_driving_until(table, day.first_items(at))
 
     total += table.empty_minutes_between(day[at - 1], day[at])
   }
 
-  total
+  total + table.pull_in_minutes(day[day.size - 1])
 }

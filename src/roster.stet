@@ -1,5 +1,5 @@
 // A plan as the lines of work that the report prints, with its claims in a reader's terms.
-import ./plan { Plan, empty_driving, empty_driving_in, is_day, is_workable }
+import ./plan { Plan, empty_driving, empty_driving_in, empty_driving_until, is_day, is_workable }
 import ./timetable { Stop, Time, Timetable, Trip }
 
 pub data Span { start: Time, from: Stop, end: Time, to: Stop }
@@ -100,7 +100,7 @@ fn day_lines(table: Timetable, bus: Size, day: [Size]) -> List<Line> {
     }
 
     invariant every at in 1..work.size { leads_to(table, work[at - 1], work[at]) }
-    invariant minutes_shown_empty(work) == empty_driving_in(table, day[..done])
+    invariant minutes_shown_empty(work) == empty_driving_until(table, day[..done])
 
     if done > 0 and empty_run(table, day[done - 1], trip) is some(span) {
       work.push(Line { bus, trip: none, span })

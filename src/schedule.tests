@@ -2,25 +2,30 @@ import ./model
 import ./samples
 
 test "the new plan is the best that trying everything finds" (seed: u64) {
-  table = samples.drawn(seed, Size(seed % 9))
+  table = samples.each_kind(seed, Size(seed % 9))
   schedule = Schedule.make(table)
   expect (schedule.trimmed.fleet(), schedule.trimmed.empty_minutes(table)) == model.best(table)
 }
 
 test "the checks pass, and trimming never adds empty driving" (seed: u64, trip_count: u8) {
-  table = samples.drawn(seed, trip_count)
+  table = samples.each_kind(seed, trip_count)
   schedule = Schedule.make(table)
   expect schedule.trimmed.empty_minutes(table) <= schedule.rematched.empty_minutes(table)
 }
 
 test "the saving is measured against the old rule's plan" (seed: u64, trip_count: u8) {
-  table = samples.drawn(seed, trip_count)
+  table = samples.each_kind(seed, trip_count)
   expect Schedule.make(table).old_plan.days == model.old_days(table)
 }
 
 test "the new plan's buses are numbered as they start work" (seed: u64, trip_count: u8) {
-  table = samples.drawn(seed, trip_count)
-  expect Schedule.make(table).trimmed.days.map(day => table.trips[day[0]].departs).is_sorted()
+  table = samples.each_kind(seed, trip_count)
+  starts = Schedule.make(table).trimmed.days.map(day => {
+    first = table.trips[day[0]]
+    (first.departs - model.pull_out(table, first), day[0])
+  })
+
+  expect starts.is_sorted()
 }
 
 test "an old plan that drops a trip is refused" {

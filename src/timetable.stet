@@ -70,9 +70,32 @@ pub spec fn can_go_directly(table: Timetable, from: Stop, ready: Int, to: Stop, 
   }
 }
 
+// Returns the visit's minutes if a bus goes by way of the depot between these trips.
+pub fn Timetable.visit_between(self, first: Trip, second: Trip) -> Minutes? {
+  visit = try @visit_minutes(first.to, second.from)
+  spare = second.departs - first.arrives - @recovery
+  if visit > spare { return none }
+
+  direct = @empty_minutes(first.to, second.from) else return visit
+  if visit < direct { visit } else { none }
+}
+
 // For two trips that are known to connect.
 pub fn Timetable.empty_minutes_between(self, first: Size, second: Size) -> Minutes {
-  @empty_minutes(@trips[first].to, @trips[second].from) else panic("a connection has an empty run")
+  @visit_between(@trips[first], @trips[second])
+    else @empty_minutes(@trips[first].to, @trips[second].from)
+    else panic("a connection has an empty run")
+}
+
+// Without a depot, a bus starts its day at its first trip and ends it at its last.
+pub fn Timetable.pull_out_minutes(self, trip: Size) -> Minutes {
+  depot = @depot else return 0
+  @pull_minutes(depot.stop, @trips[trip].from) else panic("the depot's runs are listed")
+}
+
+pub fn Timetable.pull_in_minutes(self, trip: Size) -> Minutes {
+  depot = @depot else return 0
+  @pull_minutes(@trips[trip].to, depot.stop) else panic("the depot's runs are listed")
 }
 
 // The spec's rule, which plans are checked against. They're made with the old Go module's test.

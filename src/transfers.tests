@@ -15,7 +15,7 @@ fn Transfers.cheapest(self, hops: [Hop]) -> List<Int?> {
 }
 
 test "the cheapest hops between two trips take the minutes that the rules give" (seed: u64) {
-  table = samples.drawn(seed, 40)
+  table = samples.each_kind(seed, 40)
   transfers = Transfers.of(table, Connections.find(table))
   for first, trip in table.trips {
     expect transfers.cheapest(transfers.after_trip[first])

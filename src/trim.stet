@@ -5,7 +5,7 @@
 // total flow fixes the fleet.
 import graph
 import ./plan { Plan }
-import ./timetable { Timetable }
+import ./timetable { Minutes, Timetable }
 import ./transfers { Hop, Transfers }
 
 // Each move is an edge of the network.
@@ -34,10 +34,13 @@ fn Move.capacity(self, fleet: Size) -> u32 {
   if self is :go_on(_, _) { u32(fleet) } else { 1 }
 }
 
-fn Move.cost(self) -> u32 {
+// A connection saves the pull-in and the pull-out that would have ended one day and begun another.
+// Costs can't be negative, so each saving is taken off `longest_pull`, which every plan pays alike.
+fn Move.cost(self, table: Timetable, longest_pull: Minutes) -> u32 {
   match self {
+    :finish(trip) => u32(longest_pull - table.pull_in_minutes(trip))
     :leave(_, hop) | :go_on(_, hop) => u32(hop.minutes)
-    :finish(_) | :run(_) => 0
+    :run(trip) => u32(longest_pull - table.pull_out_minutes(trip))
   }
 }
 
@@ -47,11 +50,16 @@ pub fn least_empty_driving(table: Timetable, transfers: Transfers, fleet: Size) 
   network = graph.Network.from_edges(2 + 2 * transfers.onward.size, moves.map(move => move.edge()))
     else panic("the network has at most 2^30 edges")
 
+  var longest_pull: Minutes = 0
+  for trip in 0..table.trips.size {
+    longest_pull = max(longest_pull, max(table.pull_in_minutes(trip), table.pull_out_minutes(trip)))
+  }
+
   flow = network.min_cost_flow(
     source,
     sink,
     capacities: moves.map(move => move.capacity(fleet)),
-    costs: moves.map(move => move.cost()),
+    costs: moves.map(move => move.cost(table, longest_pull)),
     max_total: table.trips.size - fleet,
   )
 

@@ -20,7 +20,7 @@ test "a long empty run is kept if it saves a bus" {
 }
 
 test "empty driving is the least that trying everything finds" (seed: u64) {
-  table = samples.drawn(seed, 8)
+  table = samples.each_kind(seed, 8)
   (fleet, empty_minutes) = model.best(table)
   expect trim(table, fleet).empty_minutes(table) == empty_minutes
 }
@@ -29,13 +29,12 @@ test "empty driving is the least that trying everything finds" (seed: u64) {
 // day, and costs more than all the empty driving could.
 test "on a larger timetable, it agrees with the assignment problem" (seed: u64) {
   bus_cost = 1_000_000
-  table = samples.drawn(seed, 60)
+  table = samples.each_kind(seed, 60)
   var costs = List<u32>()
-  for i, first in table.trips {
-    for j, second in table.trips {
-      costs.push(
-        u32(if table.allows(first, second) { table.empty_minutes_between(i, j) } else { bus_cost })
-      )
+  for first in table.trips {
+    for second in table.trips {
+      change_of_bus = model.pull_in(table, first) + bus_cost + model.pull_out(table, second)
+      costs.push(u32(model.drive_between(table, first, second) else change_of_bus))
     }
   }
 

@@ -1,11 +1,12 @@
 // Evidence that no plan with so few buses drives empty for less time.
 //
 // A valuation says what a bus is worth, in minutes, at the start and at the end of each trip. No
-// bus is worth less than nothing or more than a new one, and between two trips it gains no more
-// than the minutes that it drives empty. So whatever worth the trips use up has to be supplied by
-// new buses or by empty driving, in any plan.
+// bus starts its day worth more than a new one, or ends it worth less than nothing. On its way to,
+// between or from its trips, it gains no more than the minutes that it drives empty. So whatever
+// worth the trips use up has to be supplied by new buses or by empty driving, in any plan.
 import ./plan {
-  Plan, empty_driving, empty_driving_in, is_day, is_workable, listed_minutes, runs_each_once,
+  Plan, empty_driving, empty_driving_until, is_day, is_workable, listed_minutes, listed_pull_in,
+  listed_pull_out, runs_each_once,
 }
 import ./timetable { Stop, Timetable }
 
@@ -17,7 +18,10 @@ pub data Valuation { new_bus: Size, worths: List<Worth> }
 pub spec fn is_fair(table: Timetable, valuation: Valuation) -> Bool {
   worths = valuation.worths
   worths.size == table.trips.size
-    and (every worth in worths { worth.at_start <= valuation.new_bus and worth.at_end >= 0 })
+    and (every trip, worth in worths {
+      worth.at_start <= valuation.new_bus + listed_pull_out(table, trip)
+        and worth.at_end + listed_pull_in(table, trip) >= 0
+    })
     and every first in 0..table.trips.size {
       every second in 0..table.trips.size { is_fair_between(table, worths, first, second) }
     }
@@ -36,7 +40,10 @@ pub fn Valuation.passes_check(self, table: Timetable) -> Bool {
   claim result == is_fair(table, self)
 
   if @worths.size != table.trips.size { return false }
-  if @worths.any(worth => worth.at_start > @new_bus or worth.at_end < 0) { return false }
+  for trip, worth in @worths {
+    if worth.at_start > @new_bus + table.pull_out_minutes(trip) { return false }
+    if worth.at_end < -table.pull_in_minutes(trip) { return false }
+  }
 
   firsts = lowest_ends(table, @worths)
   seconds = highest_starts(table, @worths)
@@ -196,7 +203,7 @@ proof fn days_are_supplied(table: Timetable, valuation: Valuation, days: [List<S
 proof fn day_is_supplied(table: Timetable, valuation: Valuation, day: [Size]) {
   require is_fair(table, valuation), is_day(table, day)
   claim used_up(valuation, day) + valuation.worths[day[day.size - 1]].at_end
-    <= valuation.new_bus + empty_driving_in(table, day)
+    <= valuation.new_bus + empty_driving_until(table, day)
 
   if day.size > 1 { day_is_supplied(table, valuation, day[..day.size - 1]) }
 }

@@ -1,4 +1,5 @@
 import ./samples
+import ./timetable { Depot }
 
 // Only one bus can run both trips, and it has to drive empty for 10 minutes.
 fn one_drive() -> Timetable {
@@ -21,6 +22,18 @@ test "a valuation that claims too much is refused" {
   expect not valued(10, [(11, 0), (10, 0)]).passes_check(table)  // A bus is better than new.
   expect not valued(10, [(10, 0), (10, -1)]).passes_check(table)  // One is worth less than nothing.
   expect not valued(10, [(10, 0), (10, 0), (10, 0)]).passes_check(table)  // There's no third trip.
+}
+
+test "a bus gains the minutes of its pull-out and its pull-in, and no more" {
+  var table = samples.written(["a,W,6:00,X,6:30"], [], 5)
+  table.stops.push("Yard")
+  table.depot = Depot { stop: 2 }
+  table.empty_runs = Map.of_pairs([((2, 0), 7), ((1, 2), 9)])
+
+  valuation = valued(0, [(7, -9)])
+  expect valuation.passes_check(table) and valuation.least_empty_minutes(1) == 16
+  expect not valued(0, [(8, -9)]).passes_check(table)
+  expect not valued(0, [(7, -10)]).passes_check(table)
 }
 
 // The proof covers the check's answer, but not how many trips it keeps.
