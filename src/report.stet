@@ -80,11 +80,17 @@ fn comparison(schedule: Schedule) -> Text {
   trips = table.trips.size.with_noun("trip", "trips")
   """
     {trips}, with {count_minutes(table.recovery)} of recovery after each
-
+    {depot_heading(table)}
     {unicode.format_table(rows, [:left, :right, :right])}
     The new plan {fleet}, and drives empty for {driving}.
 
     """
+}
+
+// Its lines go directly under the report's first. The name is shown as the tables show it.
+fn depot_heading(table: Timetable) -> Text {
+  depot = table.depot else return ""
+  unicode.format_table([["Depot: {table.stops[depot.stop]}"]], [])
 }
 
 fn totals_row(name: Str, table: Timetable, plan: Plan) -> List<Text> {
@@ -109,9 +115,15 @@ fn unlisted_runs(table: Timetable) -> Text? {
 
   // This makes the names safe to print, and shows them as the tables do.
   pair = unicode.format_table([["{table.stops[from]} to {table.stops[to]}"]], []).trim()
+  assumption = if table.depot is none {
+    "no bus can drive empty there"
+  } else {
+    "a bus has to go by way of the depot"
+  }
+
   """
     No empty run is listed for {count.with_noun("pair", "pairs")} of stops, such as {pair}.
-    The plans and the bound assume that no bus can drive empty there.
+    The plans and the bound assume that {assumption}.
 
     """
 }
@@ -135,9 +147,9 @@ fn ignored_runs(ignored: IgnoredRuns) -> Text {
 // The cells are those under Start, From, End and To.
 spec fn shows_span(cells: [Text], table: Timetable, span: Span) -> Bool {
   cells.size == 4
-    and clock.spells(cells[0], span.start)
+    and clock.shows(cells[0], span.start)
     and table.stops.get(span.from) == cells[1]
-    and clock.spells(cells[2], span.end)
+    and clock.shows(cells[2], span.end)
     and table.stops.get(span.to) == cells[3]
 }
 
@@ -145,9 +157,11 @@ spec fn shows_line(cells: [Text], table: Timetable, line: Line) -> Bool {
   cells.size == 6
     and cells[0] == signed_decimal(line.bus)
     and shows_span(cells[2..], table, line.span)
-    and match line.trip {
-      some(trip) => trip < table.trips.size and cells[1] == "trip " + table.trips[trip].id
-      none => cells[1] == "empty"
+    and match line.work {
+      :trip(trip) => trip < table.trips.size and cells[1] == "trip " + table.trips[trip].id
+      :empty | :turn => cells[1] == "empty"
+      :pull_in => cells[1] == "pull-in"
+      :pull_out => cells[1] == "pull-out"
     }
 }
 
@@ -182,7 +196,13 @@ fn day_rows(table: Timetable, lines: [Line]) -> List<List<Text>> {
 fn line_cells(table: Timetable, line: Line) -> List<Text> {
   claim shows_line(result, table, line)
 
-  work: Text = if line.trip is some(trip) { "trip {table.trips[trip].id}" } else { "empty" }
+  work: Text = match line.work {
+    :trip(trip) => "trip {table.trips[trip].id}"
+    :empty | :turn => "empty"
+    :pull_in => "pull-in"
+    :pull_out => "pull-out"
+  }
+
   ["{line.bus}", work] + span_cells(table, line.span)
 }
 

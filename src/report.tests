@@ -1,4 +1,5 @@
 import ./samples
+import ./timetable { Depot }
 
 fn report(trips: [Str], empty_runs: [Str], unused_stops: [Text] = []) -> Text {
   ignored = IgnoredRuns { count: unused_stops.size, stops: unused_stops }
@@ -54,4 +55,47 @@ test "an unused stop is shown as the tables would show it" {
   expect report(["a,X,6:00,\"{name}\",6:30"], []).contains("06:30  {shown}\n")
   expect report(["a,X,6:00,X,6:30"], [], unused_stops: [name, "Y"])
     .contains("which no trip uses.\n  {shown}\n  Y\n\nTHE NEW PLAN\n")
+}
+
+// One trip starts at the depot, and the other at Y.
+fn report_with_depot(name: Str) -> Text {
+  var table = samples.written(
+    ["a,\"{name}\",6:00,X,6:30", "b,Y,7:00,X,7:30"],
+    ["X,\"{name}\",10", "\"{name}\",\"{name}\",2", "\"{name}\",Y,7"],
+    5,
+  )
+
+  table.depot = Depot { stop: 0 }
+  render(Schedule.make(table), IgnoredRuns { count: 0, stops: [] }, shows_old_days: false)
+}
+
+test "a day begins and ends at the depot, and a visit turns round there" {
+  text = report_with_depot("D")
+  expect text.contains(
+    "\nThe plans and the bound assume that a bus has to go by way of the depot.\n"
+  )
+  expect text.contains("""
+    Bus  Work      Start  From  End    To
+      1  pull-out  06:00  D     06:00  D
+      1  trip a    06:00  D     06:30  X
+      1  pull-in   06:35  X     06:45  D
+      1  empty     06:45  D     06:47  D
+      1  pull-out  06:53  D     07:00  Y
+      1  trip b    07:00  Y     07:30  X
+      1  pull-in   07:35  X     07:45  D
+    """)
+}
+
+test "the heading names the depot as the tables do" {
+  (name, shown) = each(
+    ("Z\u{200f}", "Z"),
+    ("\u{200f} Z", " Z"),
+    ("Z \u{200f}", "Z "),
+    ("Z\nTHE NEW PLAN", "Z\u{fffd}THE NEW PLAN"),
+    ("Z\u{1b}[2J", "Z\u{fffd}[2J"),
+  )
+
+  text = report_with_depot(name)
+  expect text.contains("07:45  {shown}\n")
+  expect text.contains(" of recovery after each\nDepot: {shown}\n\nPlan ")
 }

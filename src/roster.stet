@@ -1,15 +1,20 @@
 // A plan as the lines of work that the report prints, with its claims in a reader's terms.
-import ./plan { Plan, empty_driving, empty_driving_in, empty_driving_until, is_day, is_workable }
-import ./timetable { Stop, Time, Timetable, Trip }
+import ./plan {
+  Plan, empty_driving, empty_driving_in, empty_driving_until, is_day, is_workable, listed_minutes,
+}
+import ./timetable { Stop, Timetable, Trip }
 
-pub data Span { start: Time, from: Stop, end: Time, to: Stop }
+// A run from or to the depot may lie outside the service day.
+pub data Span { start: Int, from: Stop, end: Int, to: Stop }
 
 pub fn Span.of(trip: Trip) -> Span {
   Span { start: trip.departs, from: trip.from, end: trip.arrives, to: trip.to }
 }
 
-// `trip` is none for an empty run.
-pub data Line { bus: Size, trip: Size?, span: Span }
+// `empty` goes directly from one trip to the next, and `turn` is the turning time in a visit.
+pub type Work = trip(Size) | empty | pull_in | turn | pull_out
+
+pub data Line { bus: Size, work: Work, span: Span }
 
 pub spec fn is_published(trip: Trip, span: Span) -> Bool {
   span.start == trip.departs
@@ -18,31 +23,61 @@ pub spec fn is_published(trip: Trip, span: Span) -> Bool {
     and span.to == trip.to
 }
 
-// A trip has its published times and stops, and an empty run takes the minutes that are listed.
+spec fn is_listed(table: Timetable, span: Span) -> Bool {
+  table.empty_runs.get((span.from, span.to)) is some(minutes) and span.end == span.start + minutes
+}
+
+spec fn is_pull(table: Timetable, span: Span) -> Bool {
+  if span.from == span.to { span.end == span.start } else { is_listed(table, span) }
+}
+
+spec fn is_depot(table: Timetable, stop: Stop) -> Bool {
+  table.depot is some(depot) and depot.stop == stop
+}
+
+// A trip has its published times and stops, and any other line takes the minutes that are listed.
 pub spec fn is_faithful(table: Timetable, line: Line) -> Bool {
   span = line.span
-  match line.trip {
-    some(trip) => trip < table.trips.size and is_published(table.trips[trip], span)
-    none => table.empty_runs.get((span.from, span.to)) is some(minutes)
-      and span.end == span.start + minutes
+  match line.work {
+    :trip(trip) => trip < table.trips.size and is_published(table.trips[trip], span)
+    :empty => is_listed(table, span)
+    :pull_in => is_depot(table, span.to) and is_pull(table, span)
+    :turn => is_depot(table, span.from) and span.to == span.from and is_listed(table, span)
+    :pull_out => is_depot(table, span.from) and is_pull(table, span)
   }
 }
 
-// A bus goes on from where it stopped. After a trip it recovers, and turns round if that takes
-// time.
+// A bus goes on from where it stopped. After a trip it recovers, and between two it turns round if
+// that takes time. A pull-out ends as its trip departs.
 pub spec fn leads_to(table: Timetable, last: Line, next: Line) -> Bool {
-  stop = last.span.to
-  next.bus == last.bus and next.span.from == stop and match (last.trip, next.trip) {
-    (some(_), some(_)) => last.span.end + table.recovery <= next.span.start
-      and (table.empty_runs.get((stop, stop)) else 0) == 0
-    (some(_), none) => last.span.end + table.recovery <= next.span.start
-    (none, some(_)) => last.span.end <= next.span.start
-    (none, none) => false
+  (stop, end, start) = (last.span.to, last.span.end, next.span.start)
+  turning = table.empty_runs.get((stop, stop)) else 0
+  next.bus == last.bus and next.span.from == stop and match (last.work, next.work) {
+    (:trip(_), :trip(_)) => end + table.recovery <= start and turning == 0
+    (:trip(_), :empty | :pull_in) => end + table.recovery == start
+    (:empty, :trip(_)) => end <= start
+    (:pull_in, :turn) => end == start and turning > 0
+    (:pull_in, :pull_out) => end <= start and turning == 0
+    (:turn, :pull_out) => end <= start
+    (:pull_out, :trip(_)) => end == start
+    else => false
   }
+}
+
+pub spec fn can_start_day(table: Timetable, line: Line) -> Bool {
+  if table.depot is none { line.work is :trip(_) } else { line.work is :pull_out }
+}
+
+pub spec fn can_end_day(table: Timetable, line: Line) -> Bool {
+  if table.depot is none { line.work is :trip(_) } else { line.work is :pull_in }
+}
+
+pub spec fn changes_bus(table: Timetable, last: Line, next: Line) -> Bool {
+  next.bus == last.bus + 1 and can_end_day(table, last) and can_start_day(table, next)
 }
 
 pub spec fn minutes_shown_empty(lines: [Line]) -> Int {
-  lines.sum(line => if line.trip is none { line.span.end - line.span.start } else { 0 })
+  lines.sum(line => if line.work is :trip(_) { 0 } else { line.span.end - line.span.start })
 }
 
 pub fn lines(table: Timetable, plan: Plan) -> List<Line> {
@@ -50,24 +85,29 @@ pub fn lines(table: Timetable, plan: Plan) -> List<Line> {
   claim every line in result { is_faithful(table, line) }
 
   // Every trip has exactly one line.
-  claim every trip in 0..table.trips.size { result.count(line => line.trip == trip) == 1 }
+  claim every trip in 0..table.trips.size { result.count(line => line.work == :trip(trip)) == 1 }
 
   // The buses are numbered from 1 to the size of the fleet, and each can work its lines in turn.
+  // With a depot, each leaves it and comes back.
   claim if result.size > 0 {
     result[0].bus == 1 and result[result.size - 1].bus == plan.days.size
   }
 
-  claim every at in 1..result.size {
-    leads_to(table, result[at - 1], result[at]) or result[at].bus == result[at - 1].bus + 1
+  claim if result.size > 0 {
+    can_start_day(table, result[0]) and can_end_day(table, result[result.size - 1])
   }
 
-  // The empty runs add up to the plan's total.
+  claim every at in 1..result.size {
+    leads_to(table, result[at - 1], result[at]) or changes_bus(table, result[at - 1], result[at])
+  }
+
+  // The lines that aren't trips add up to the plan's total.
   claim minutes_shown_empty(result) == empty_driving(table, plan.days)
 
   var all = List<Line>()
   for index, day in plan.days {
     invariant every trip in 0..table.trips.size {
-      all.count(line => line.trip == trip)
+      all.count(line => line.work == :trip(trip))
         == plan.days[..index].flat_map(done => done).count_of(trip)
     }
 
@@ -84,41 +124,62 @@ fn day_lines(table: Timetable, bus: Size, day: [Size]) -> List<Line> {
   proved require is_day(table, day)
   claim result.size > 0 and every line in result { line.bus == bus and is_faithful(table, line) }
   claim every trip in 0..table.trips.size {
-    result.count(line => line.trip == trip) == day.count_of(trip)
+    result.count(line => line.work == :trip(trip)) == day.count_of(trip)
   }
 
+  claim can_start_day(table, result[0]) and can_end_day(table, result[result.size - 1])
   claim every at in 1..result.size { leads_to(table, result[at - 1], result[at]) }
   claim minutes_shown_empty(result) == empty_driving_in(table, day)
 
   var work = List<Line>()
+  if table.depot is some(depot) { work.push(pull_out(table, bus, depot.stop, day[0])) }
   for done, trip in day {
-    invariant (work.size > 0) == (done > 0)
-    invariant if done > 0 { work[work.size - 1].trip == day[done - 1] }
-    invariant every line in work { line.bus == bus and is_faithful(table, line) }
-    invariant every other in 0..table.trips.size {
-      work.count(line => line.trip == other) == day[..done].count_of(other)
-    }
+    if done > 0 { work.append(lines_between(table, bus, day[done - 1], trip)) }
+    work.push(Line { bus, work: :trip(trip), span: Span.of(table.trips[trip]) })
+  }
 
-    invariant every at in 1..work.size { leads_to(table, work[at - 1], work[at]) }
-    invariant minutes_shown_empty(work) == empty_driving_until(table, day[..done])
-
-    if done > 0 and empty_run(table, day[done - 1], trip) is some(span) {
-      work.push(Line { bus, trip: none, span })
-    }
-
-    work.push(Line { bus, trip, span: Span.of(table.trips[trip]) })
+  if table.depot is some(depot) {
+    work.push(pull_in(table, bus, day[day.size - 1], depot.stop))
   }
 
   work
 }
 
-// The bus recovers first, and then drives. Returns none if it stays where it is.
-fn empty_run(table: Timetable, first: Size, second: Size) -> Span? {
+// The bus recovers first, and then drives. There's no line if it stays where it is.
+fn lines_between(table: Timetable, bus: Size, first: Size, second: Size) -> List<Line> {
+  if table.depot is some(depot)
+      and table.visit_between(table.trips[first], table.trips[second]) is not none {
+    return visit(table, bus, first, depot.stop, second)
+  }
+
   from = table.trips[first].to
   to = table.trips[second].from
   minutes = table.empty_minutes_between(first, second)
-  if from == to and minutes == 0 { return none }
+  if from == to and minutes == 0 { return [] }
 
   start = table.trips[first].arrives + table.recovery
-  Span { start, from, end: start + minutes, to }
+  [Line { bus, work: :empty, span: Span { start, from, end: start + minutes, to } }]
+}
+
+fn visit(table: Timetable, bus: Size, first: Size, depot: Stop, second: Size) -> List<Line> {
+  inward = pull_in(table, bus, first, depot)
+  outward = pull_out(table, bus, depot, second)
+  minutes = table.turning_minutes(depot)
+  if minutes == 0 { return [inward, outward] }
+
+  start = inward.span.end
+  span = Span { start, from: depot, end: start + minutes, to: depot }
+  [inward, Line { bus, work: :turn, span }, outward]
+}
+
+fn pull_out(table: Timetable, bus: Size, depot: Stop, trip: Size) -> Line {
+  end = table.trips[trip].departs
+  start = end - table.pull_out_minutes(trip)
+  Line { bus, work: :pull_out, span: Span { start, from: depot, end, to: table.trips[trip].from } }
+}
+
+fn pull_in(table: Timetable, bus: Size, trip: Size, depot: Stop) -> Line {
+  start = table.trips[trip].arrives + table.recovery
+  end = start + table.pull_in_minutes(trip)
+  Line { bus, work: :pull_in, span: Span { start, from: table.trips[trip].to, end, to: depot } }
 }
