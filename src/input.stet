@@ -2,7 +2,7 @@
 import csv
 import unicode
 import ./clock
-import ./timetable { Minutes, Stop, Time, Timetable, Trip }
+import ./timetable { Depot, Minutes, Stop, Time, Timetable, Trip }
 
 pub type Problem =
   | not_csv(csv.ErrorKind)
@@ -76,20 +76,22 @@ spec fn uses_stop(trips: [Trip], stop: Int) -> Bool {
   any trip in trips { trip.from == stop or trip.to == stop }
 }
 
-// The trips are the file's rows, in order, and the stops are just those that they use. No two
-// trips' names read alike, nor two stops'.
-pub spec fn lists_trips(text: [u8], stops: [Text], trips: [Trip]) -> Bool {
+// The trips are the file's rows, in order, and the stops are just those that they use and any
+// depot. No two trips' names read alike, nor two stops'.
+pub spec fn lists_trips(text: [u8], stops: [Text], trips: [Trip], depot: Depot?) -> Bool {
   sheet_of(text).size == 1 + trips.size
     and (every at, trip in trips { lists_trip(text, at + 1, stops, trip) })
-    and (every stop in 0..stops.size { uses_stop(trips, stop) })
+    and (every stop in 0..stops.size { uses_stop(trips, stop) or depot?.stop == stop })
     and are_distinct(trips.map(trip => trip.id))
     and are_distinct(stops)
 }
 
-// Returns a timetable that has no empty runs yet.
+// Returns a timetable that has no empty runs or depot yet.
 pub fn read_trips(text: Str, recovery: Minutes) -> Timetable {
   claim if succeeds {
-    lists_trips(text, result.stops, result.trips) and result.recovery == recovery
+    lists_trips(text, result.stops, result.trips, none)
+      and result.recovery == recovery
+      and result.depot is none
   }
 
   var stops = Numbering {}, ids = Numbering {}, trips = List<Trip>()
@@ -114,6 +116,63 @@ pub fn read_trips(text: Str, recovery: Minutes) -> Timetable {
   }
 
   Timetable { stops: stops.names, trips, empty_runs: Map(), recovery }
+}
+
+pub type BadDepot = blank | lookalike | missing_runs(count: Size, from: Text, to: Text)
+
+BadDepot is Shown {
+  fn text(self) -> LogLine {
+    match self {
+      :blank => "--depot is blank"
+      :lookalike => "--depot looks like a stop in the trips file, but its characters differ"
+      :missing_runs(count, from, to) => {
+        runs: LogLine = if count == 1 { "1 empty run is" } else { "{count} empty runs are" }
+        "{runs} missing to or from the depot, such as {from} to {to}"
+      }
+    }
+  }
+}
+
+// Finds the depot among the stops, or adds it after them.
+pub fn depot_stop(name: Str, edit stops: List<Text>) -> Stop {
+  proved require are_distinct(stops)
+  claim if succeeds {
+    names_stop(stops, result, name.trim()) and are_distinct(stops)
+  }
+
+  claim if succeeds {
+    stops == old stops or (stops == old stops + [name.trim()] and result == (old stops).size)
+  }
+
+  if looks_blank(name) { fail BadDepot.blank }
+  var numbers = Numbering.of(stops)
+  stop = numbers.number(name.trim()) else fail BadDepot.lookalike
+  stops = numbers.names
+  stop
+}
+
+// A bus can get from any depot to every trip, and back.
+pub spec fn lists_depot_runs(table: Timetable) -> Bool {
+  depot = table.depot else return true
+  every trip in table.trips {
+    (trip.from == depot.stop or table.empty_runs.has((depot.stop, trip.from)))
+      and (trip.to == depot.stop or table.empty_runs.has((trip.to, depot.stop)))
+  }
+}
+
+pub fn check_depot_runs(table: Timetable) {
+  claim succeeds == lists_depot_runs(table)
+
+  depot = table.depot else return
+  var missing = Set<(Stop, Stop)>()
+  for trip in table.trips {
+    for (from, to) in [(depot.stop, trip.from), (trip.to, depot.stop)] {
+      if table.pull_minutes(from, to) is none { missing.add((from, to)) }
+    }
+  }
+
+  (from, to) = missing.keys().first() else return
+  fail BadDepot.missing_runs(missing.size, table.stops[from], table.stops[to])
 }
 
 pub spec fn lists_run(text: [u8], row: Int, stops: [Text], leg: (Stop, Stop)) -> Bool {
@@ -186,13 +245,7 @@ pub fn read_empty_runs(text: Str, stops: [Text]) -> EmptyRuns {
     }
   }
 
-  var numbers = Numbering {}, runs = Map<(Stop, Stop), Minutes>(), ignored_count = 0
-  for at, name in stops {
-    invariant numbers.names == stops[..at]
-
-    _ = numbers.number(name) else panic("no two stops read alike")
-  }
-
+  var numbers = Numbering.of(stops), runs = Map<(Stop, Stop), Minutes>(), ignored_count = 0
   var rows = Rows.open(text, ["from", "to", "minutes"])
   spec var legs = List<(Stop, Stop)>()
   while rows.next() {
@@ -235,6 +288,20 @@ type Numbering {
   claim every name, number in @by_name { number < @names.size and @names[number] == name }
   claim every name in @names { @appearances.has(appearance(name)) }
   claim are_distinct(@names)
+
+fn Numbering.of(names: [Text]) -> Numbering {
+  proved require are_distinct(names)
+  claim result.names == names
+
+  var numbers = Numbering {}
+  for at, name in names {
+    invariant numbers.names == names[..at]
+
+    _ = numbers.number(name) else panic("no two of the names read alike")
+  }
+
+  numbers
+}
 
 // Returns none if a different name reads the same.
 fn Numbering.number(edit self, name: Str) -> Size? {

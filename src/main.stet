@@ -4,18 +4,30 @@ import io
 import ./input { IgnoredRuns }
 import ./report
 import ./schedule { Schedule }
-import ./timetable { Minutes, Timetable }
+import ./timetable { Depot, Minutes, Timetable }
 
 // Plans each bus's day with as few buses as possible, and compares that with the old plan.
 data Options {
   trips: cli.File,       // a CSV file with the columns trip, from, departs, to and arrives
   empty_runs: cli.File,  // a CSV file with the columns from, to and minutes
   recovery: Minutes,     // how long a bus has to pause after each trip
+  depot: Text?,          // the one stop where every bus starts and ends its day
   old_days: Bool,        // print each bus's day in the old plan too
 }
 
 Options is cli.Cli {
-  trips as "TRIPS", empty_runs as "EMPTY_RUNS", recovery as "--recovery MINUTES"
+  trips as "TRIPS",
+  empty_runs as "EMPTY_RUNS",
+  recovery as "--recovery MINUTES",
+  depot as "--depot STOP"
+}
+
+// cli.read keeps the last of a repeated option. Asking it to refuse repeats would refuse a second
+// --recovery too, and its help says of a List that it can be repeated.
+fn repeats_depot() -> Bool {
+  args = Env.args()
+  end_of_options = args.find_where(arg => arg == "--") else args.size
+  args[..end_of_options].count(arg => arg == "--depot" or arg.starts_with("--depot=")) > 1
 }
 
 type BadInput { message: LogLine }
@@ -25,6 +37,12 @@ fn read_file<T: Owned>(file: cli.File, parse: fn(Str) -> T fails input.BadLine) 
   parse(text) catch e { fail BadInput { message: "{file}: {e}" } }
 }
 
+// There's a depot just when one was asked for, and it's the stop with that name.
+spec fn has_depot_asked_for(table: Timetable, options: Options) -> Bool {
+  depot = table.depot else return options.depot is none
+  options.depot is some(name) and input.names_stop(table.stops, depot.stop, name.trim())
+}
+
 fn read_timetable(options: Options) -> (Timetable, IgnoredRuns) {
   // The timetable is what the two files and the command line say, and no run is lost unseen.
   claim if succeeds {
@@ -32,7 +50,7 @@ fn read_timetable(options: Options) -> (Timetable, IgnoredRuns) {
     timetable.recovery == options.recovery
       and (any io.read_text(path, _) returned contents {
         path == options.trips.path()
-          and input.lists_trips(contents, timetable.stops, timetable.trips)
+          and input.lists_trips(contents, timetable.stops, timetable.trips, timetable.depot)
       })
       and any io.read_text(path, _) returned contents {
         path == options.empty_runs.path()
@@ -41,9 +59,19 @@ fn read_timetable(options: Options) -> (Timetable, IgnoredRuns) {
       }
   }
 
+  claim if succeeds {
+    has_depot_asked_for(result.0, options) and input.lists_depot_runs(result.0)
+  }
+
   var table = read_file(options.trips, text => input.read_trips(text, options.recovery))
+  if options.depot is some(name) {
+    stop = input.depot_stop(name, edit table.stops) catch e { fail BadInput { message: "{e}" } }
+    table.depot = Depot { stop }
+  }
+
   empty_runs = read_file(options.empty_runs, text => input.read_empty_runs(text, table.stops))
   table.empty_runs = empty_runs.applied
+  input.check_depot_runs(table) catch e { fail BadInput { message: "{options.empty_runs}: {e}" } }
   (table, empty_runs.ignored)
 }
 
@@ -72,6 +100,12 @@ fn main() -> u8 {
   claim if io.write_stdout returned _ { result == 0 } else { result != 0 or cli.report called }
 
   options = cli.read<Options>("fewer-buses") catch e { return cli.report(e) }
+  if repeats_depot() {
+    return cli.report(
+      cli.invalid("fewer-buses", "--depot is given twice, but there can only be one")
+    )
+  }
+
   (table, ignored) = read_timetable(options) catch e {
     return io.report(2, "fewer-buses: {e.message}")
   }

@@ -260,3 +260,251 @@ test "the largest numbers don't overflow" with scenarios {
     expect result.stdout.contains("With 8 key trips, that takes at least 8 buses.")
   })
 }
+
+test "a short pull-in is worth an empty run, and buses are numbered as they leave" with scenarios {
+  trips = """
+    trip,from,departs,to,arrives
+    a,Market,06:00,Market,06:30
+    b,Harbor,06:05,Harbor,06:35
+    c,Market,07:00,Market,07:30
+    """
+
+  runs = """
+    from,to,minutes
+    Yard,Market,10
+    Market,Yard,12
+    Yard,Harbor,20
+    Harbor,Yard,25
+    Market,Harbor,15
+    Harbor,Market,8
+    """
+
+  stdout = """
+    3 trips, with 5 minutes of recovery after each
+    Depot: Yard
+
+    Plan                        Buses  Empty minutes
+    Old: first available bus        2             67
+    Rematched                       2             67
+    New: rematched and trimmed      2             62
+
+    The new plan needs as many buses, and drives empty for 5 minutes less.
+
+    THE NEW PLAN
+    Bus  Work      Start  From    End    To
+      1  pull-out  05:45  Yard    06:05  Harbor
+      1  trip b    06:05  Harbor  06:35  Harbor
+      1  empty     06:40  Harbor  06:48  Market
+      1  trip c    07:00  Market  07:30  Market
+      1  pull-in   07:35  Market  07:47  Yard
+
+      2  pull-out  05:50  Yard    06:00  Market
+      2  trip a    06:00  Market  06:30  Market
+      2  pull-in   06:35  Market  06:47  Yard
+
+    THE OLD PLAN
+    Bus  Work      Start  From    End    To
+      1  pull-out  05:50  Yard    06:00  Market
+      1  trip a    06:00  Market  06:30  Market
+      1  trip c    07:00  Market  07:30  Market
+      1  pull-in   07:35  Market  07:47  Yard
+
+      2  pull-out  05:45  Yard    06:05  Harbor
+      2  trip b    06:05  Harbor  06:35  Harbor
+      2  pull-in   06:40  Harbor  07:05  Yard
+
+    WHY FEWER BUSES CAN'T DO IT
+    Check that only a later trip can follow a key trip or a later trip.
+    So no bus can run two key trips. With 2 key trips, that takes at least 2 buses.
+
+    Role   Trip  Start  From    End    To
+    key    a     06:00  Market  06:30  Market
+    key    b     06:05  Harbor  06:35  Harbor
+    later  c     07:00  Market  07:30  Market
+
+    """
+
+  with_example(() => {
+    expect run_on(trips, runs, "--recovery 5 --depot Yard --old-days") == CommandResult { stdout }
+  })
+}
+
+test "a bus visits the depot if it has no direct run, and time to turn round there" with scenarios {
+  trips = """
+    trip,from,departs,to,arrives
+    a,Market,06:00,Harbor,06:30
+    b,Market,07:13,Harbor,07:45
+    c,Market,07:12,Harbor,07:44
+    """
+
+  runs = """
+    from,to,minutes
+    Yard,Market,10
+    Harbor,Yard,25
+    Yard,Yard,3
+    Yard,Zoo,9
+    """
+
+  stdout = """
+    3 trips, with 5 minutes of recovery after each
+    Depot: Yard
+
+    Plan                        Buses  Empty minutes
+    Old: first available bus        2            108
+    Rematched                       2            108
+    New: rematched and trimmed      2            108
+
+    The new plan needs as many buses, and drives empty for just as long.
+
+    No empty run is listed for 1 pair of stops, such as Harbor to Market.
+    The plans and the bound assume that a bus has to go by way of the depot.
+
+    The plans ignore 1 empty run. Check the spelling of each stop below, which no trip uses.
+      Zoo
+
+    THE NEW PLAN
+    Bus  Work      Start  From    End    To
+      1  pull-out  05:50  Yard    06:00  Market
+      1  trip a    06:00  Market  06:30  Harbor
+      1  pull-in   06:35  Harbor  07:00  Yard
+      1  empty     07:00  Yard    07:03  Yard
+      1  pull-out  07:03  Yard    07:13  Market
+      1  trip b    07:13  Market  07:45  Harbor
+      1  pull-in   07:50  Harbor  08:15  Yard
+
+      2  pull-out  07:02  Yard    07:12  Market
+      2  trip c    07:12  Market  07:44  Harbor
+      2  pull-in   07:49  Harbor  08:14  Yard
+
+    WHY FEWER BUSES CAN'T DO IT
+    Check that only a later trip can follow a key trip or a later trip.
+    So no bus can run two key trips. With 2 key trips, that takes at least 2 buses.
+
+    Role  Trip  Start  From    End    To
+    key   c     07:12  Market  07:44  Harbor
+    key   b     07:13  Market  07:45  Harbor
+
+    """
+
+  with_example(() => {
+    expect run_on(trips, runs, "--recovery 5 --depot Yard") == CommandResult { stdout }
+  })
+}
+
+test "a bus visits if that's shorter than going directly, but not if it's as long" with scenarios {
+  trips = """
+    trip,from,departs,to,arrives
+    a,Market,06:00,Harbor,06:30
+    b,Market,08:00,Market,08:30
+    c,Harbor,10:00,Harbor,10:30
+    """
+
+  runs = """
+    from,to,minutes
+    Yard,Market,10
+    Market,Yard,12
+    Yard,Harbor,20
+    Harbor,Yard,25
+    Harbor,Market,36
+    Market,Harbor,32
+    """
+
+  stdout = """
+    3 trips, with 5 minutes of recovery after each
+    Depot: Yard
+
+    Plan                        Buses  Empty minutes
+    Old: first available bus        1            102
+    Rematched                       1            102
+    New: rematched and trimmed      1            102
+
+    The new plan needs as many buses, and drives empty for just as long.
+
+    THE NEW PLAN
+    Bus  Work      Start  From    End    To
+      1  pull-out  05:50  Yard    06:00  Market
+      1  trip a    06:00  Market  06:30  Harbor
+      1  pull-in   06:35  Harbor  07:00  Yard
+      1  pull-out  07:50  Yard    08:00  Market
+      1  trip b    08:00  Market  08:30  Market
+      1  empty     08:35  Market  09:07  Harbor
+      1  trip c    10:00  Harbor  10:30  Harbor
+      1  pull-in   10:35  Harbor  11:00  Yard
+
+    WHY FEWER BUSES CAN'T DO IT
+    Check that only a later trip can follow a key trip or a later trip.
+    So no bus can run two key trips. With 1 key trip, that takes at least 1 bus.
+
+    Role  Trip  Start  From    End    To
+    key   c     10:00  Harbor  10:30  Harbor
+
+    """
+
+  with_example(() => {
+    expect run_on(trips, runs, "--recovery 5 --depot Yard") == CommandResult { stdout }
+  })
+}
+
+const yard_runs = "Yard,Market,10\nMarket,Yard,12\nYard,Harbor,20\nHarbor,Yard,25\n"
+
+test "a depot that's missing a run is refused" with scenarios {
+  with_example(() => {
+    runs = "from,to,minutes\nYard,Market,10\nMarket,Yard,12\nYard,Harbor,20\n"
+      + "Market,Harbor,15\nHarbor,Market,15\n"
+    expect run_on(out_and_back, runs, "--recovery 5 --depot Yard")
+      == refusal("runs: 1 empty run is missing to or from the depot, such as Harbor to Yard")
+
+    // Each is counted once, however many trips need it.
+    trips = "{out_and_back}c,Market,08:00,Harbor,08:30\n"
+    expect run_on(trips, both_ways + yard_runs, "--recovery 5 --depot yard")
+      == refusal("runs: 4 empty runs are missing to or from the depot, such as yard to Market")
+  })
+}
+
+test "a depot is named like any stop, and only once" with scenarios {
+  with_example(() => {
+    plain = run_on(out_and_back, both_ways + yard_runs, "--recovery 5 --depot Yard")
+    expect plain.exit_code == 0 and run_command("trips runs --recovery 5 --depot ' Yard '") == plain
+
+    for name in ["", " ", "\u{a0}\u{200e}"] {
+      expect run_command("trips runs --recovery 5 --depot '{name}'") == refusal("--depot is blank")
+    }
+
+    for again in ["--depot Yard", "--depot=Market"] {
+      expect run_command("trips runs {again} --recovery 5 --depot Yard")
+        == refusal("--depot is given twice, but there can only be one (see --help)")
+    }
+
+    // Another option may be repeated, and a file may have an option's name.
+    write_file("--depot", both_ways + yard_runs)
+    expect run_command("--recovery 9 --recovery 5 --depot=Yard -- trips --depot") == plain
+
+    expect run_command("trips runs --recovery 5 --depot Market\u{200e}")
+      == refusal("--depot looks like a stop in the trips file, but its characters differ")
+    expect run_command("trips runs --recovery 5 --depot Yard\u{200e}") == refusal(
+      "runs: line 4: the name under from looks like an earlier one, but its characters differ"
+    )
+  })
+}
+
+test "a timetable with no trips keeps its one line, even with a depot" with scenarios {
+  with_example(() => {
+    expect run_on("trip,from,departs,to,arrives\n", both_ways, "--recovery 5 --depot Yard")
+      == CommandResult { stdout: "The timetable has no trips, so it needs no buses.\n" }
+  })
+}
+
+test "the longest pull-outs and pull-ins don't overflow" with scenarios {
+  runs = "{both_ways}Yard,Yard,4294967295\nYard,Market,4294967295\nMarket,Yard,4294967295\n"
+    + "Yard,Harbor,0\nHarbor,Yard,0\n"
+
+  with_example(() => {
+    printed = run_on(out_and_back, runs, "--recovery 5 --depot Yard").stdout
+    expect printed.contains("New: rematched and trimmed      1     8589934590\n")
+    expect printed.contains("  1  pull-out  -71582782:15  Yard    06:00        Market\n")
+    expect printed.contains("  1  pull-in   07:20         Market  71582795:35  Yard\n")
+
+    printed_apart = run_command("trips runs --recovery 4294967295 --depot Yard").stdout
+    expect printed_apart.contains("  2  pull-in   71582795:30   Market  143165583:45  Yard\n")
+  })
+}
