@@ -13,6 +13,7 @@ import ./valuation { Valuation, Worth }
 pub fn valuation_for(table: Timetable, transfers: Transfers, plan: Plan) -> Valuation? {
   new_bus = price_of_a_bus(table, plan)
   var at_place = List.filled_by(table.trips.size, trip => new_bus + table.pull_out_minutes(trip))
+  at_place.grow_to(transfers.onward.size, Int.max_value())  // No bus has reached the others yet.
   var at_end = List.filled_by(table.trips.size, trip => -table.pull_in_minutes(trip))
   var previous = List<Size?>.filled(table.trips.size, none)
   for day in plan.days {
@@ -36,10 +37,12 @@ pub fn valuation_for(table: Timetable, transfers: Transfers, plan: Plan) -> Valu
         // The places beyond this one have already had an offer that's as good.
         if at_place[place] <= offer { continue }
 
-        displaced = try previous[place]
-        at_end[displaced] -= at_place[place] - offer
-        if at_end[displaced] < -table.pull_in_minutes(displaced) { return none }
-        has_fallen[displaced] = true
+        if place < table.trips.size {
+          displaced = try previous[place]
+          at_end[displaced] -= at_place[place] - offer
+          if at_end[displaced] < -table.pull_in_minutes(displaced) { return none }
+          has_fallen[displaced] = true
+        }
 
         at_place[place] = offer
         for hop in transfers.onward[place] { offers.push((hop.place, offer + hop.minutes)) }

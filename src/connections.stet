@@ -8,6 +8,7 @@ import ./timetable { Timetable }
 pub data Connections {
   earliest: List<List<Size>>,   // For each trip, the first trip from each stop that can follow it.
   next_departure: List<Size?>,  // For each trip, the next trip that leaves from the same stop.
+  queues: List<List<Size>>,     // For each stop, the trips that leave from it, in order.
 }
 
 pub fn Connections.find(table: Timetable) -> Connections {
@@ -19,5 +20,6 @@ pub fn Connections.find(table: Timetable) -> Connections {
     queue.push(trip)
   }
 
-  Connections { earliest: Legacy.earliest_followers(Service.of(table), queues), next_departure }
+  earliest = Legacy.earliest_followers(Service.of(table), queues)
+  Connections { earliest, next_departure, queues }
 }

@@ -1,6 +1,6 @@
 // Slow, plain versions of the plans. They're written from the words of SPEC.md and NOTES.md, and
 // call none of the program's functions.
-import ./timetable { Stop, Timetable, Trip }
+import ./timetable { Depot, Stop, Timetable, Trip }
 
 // A pull-out or a pull-in.
 fn pull(table: Timetable, from: Stop, to: Stop) -> Int {
@@ -19,7 +19,12 @@ pub fn pull_in(table: Timetable, trip: Trip) -> Int {
 // The minutes that a bus drives empty between two trips, or none if it can't run them in turn.
 pub fn drive_between(table: Timetable, last: Trip, trip: Trip) -> Int? {
   match (direct_between(table, last, trip), visit_between(table, last, trip)) {
-    (some(direct), some(visit)) => if visit < direct { visit } else { direct }
+    (some(direct), some(visit)) => {
+      wait = trip.departs - (last.arrives + table.recovery + direct)
+      is_too_long =
+        table.depot is some(Depot { longest_wait: some(longest), .. }) and wait > longest
+      if visit < direct or is_too_long { visit } else { direct }
+    }
     (direct, none) => direct
     (none, visit) => visit
   }

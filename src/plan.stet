@@ -28,7 +28,8 @@ pub proof fn runs_each_once(table: Timetable, plan: Plan) {
   prove every trip in 0..table.trips.size { all_run.count_of(trip) == all_trips.count_of(trip) }
 }
 
-// If there's time for both ways, a bus goes directly unless the visit has fewer empty minutes.
+// If there's time for both ways, a bus goes directly unless the visit has fewer empty minutes, or
+// going directly would leave it waiting for more than the longest wait.
 pub spec fn visits(table: Timetable, first: Trip, second: Trip) -> Bool {
   ready = first.arrives + table.recovery
   if not can_visit(table, first.to, ready, second.from, second.departs) { return false }
@@ -36,6 +37,7 @@ pub spec fn visits(table: Timetable, first: Trip, second: Trip) -> Bool {
 
   direct = table.empty_runs.get((first.to, second.from)) else 0
   (listed_visit(table, first.to, second.from) else 0) < direct
+    or (table.longest_wait() is some(longest) and second.departs - (ready + direct) > longest)
 }
 
 // The minutes that are listed for the way that a bus goes between two trips, or 0 if none are.
@@ -124,7 +126,7 @@ pub fn Plan.chained(table: Timetable, next: [Size?]) -> Plan {
     days.push(day)
   }
 
-  days.sort_by_int(day => table.trips[day[0]].departs - table.pull_out_minutes(day[0]))
+  days.sort_by_int(day => table.pull_out_start(day[0]))
   Plan { days }
 }
 

@@ -63,7 +63,7 @@ pub fn drawn(seed: u64, trip_count: Size) -> Timetable {
 }
 
 // Adds a depot, which may be one of the timetable's stops and may have a turning time.
-pub fn with_depot(take table: Timetable, seed: u64) -> Timetable {
+pub fn with_depot(take table: Timetable, seed: u64, longest_wait: Minutes? = none) -> Timetable {
   var rng = random.new(~seed)
   depot = rng.below(table.stops.size + 1)
   if depot == table.stops.size { table.stops.push("Yard") }
@@ -75,12 +75,17 @@ pub fn with_depot(take table: Timetable, seed: u64) -> Timetable {
     table.empty_runs[(stop, depot)] = rng.below(longest_pull + 1)
   }
 
-  table.depot = Depot { stop: depot }
+  table.depot = Depot { stop: depot, longest_wait }
   table
 }
 
-// The test that calls this runs on a drawn timetable, and again with a depot.
+// The test that calls this runs on a drawn timetable, then with a depot, and then with a longest
+// wait.
 pub fn each_kind(seed: u64, trip_count: Size) -> Timetable {
   table = drawn(seed, trip_count)
-  if each(false, true) { with_depot(table, seed) } else { table }
+  match each(0..3) {
+    0 => table
+    1 => with_depot(table, seed)
+    else => with_depot(table, seed, longest_wait: random.new(seed ^ 1).below(trip_count + 1))
+  }
 }

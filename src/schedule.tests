@@ -54,3 +54,10 @@ test "a plan that the old test rejects is refused" {
   Legacy.accepts.answer_next(false)
   expect Schedule.make(samples.greedy_trap()) fails FailedCheck {}
 }
+
+test "a longest wait changes no fleet, nor the old plan's trips" (seed: u64, longest_wait: u8) {
+  table = samples.drawn(seed, 40)
+  free = Schedule.make(samples.with_depot(table, seed))
+  limited = Schedule.make(samples.with_depot(table, seed, Int(longest_wait) % 32))
+  expect limited.trimmed.fleet() == free.trimmed.fleet() and limited.old_plan == free.old_plan
+}

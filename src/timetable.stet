@@ -12,7 +12,8 @@ pub type Stop = Size
 pub data Trip { id: Text, from: Stop, departs: Time, to: Stop, arrives: Time }
   where departs < arrives
 
-pub data Depot { stop: Stop }
+// With no `longest_wait`, a bus may wait at a stop for any time.
+pub data Depot { stop: Stop, longest_wait: Minutes? = none }
 
 // Other modules refer to a trip by its index in `trips`.
 pub data Timetable {
@@ -77,8 +78,11 @@ pub fn Timetable.visit_between(self, first: Trip, second: Trip) -> Minutes? {
   if visit > spare { return none }
 
   direct = @empty_minutes(first.to, second.from) else return visit
-  if visit < direct { visit } else { none }
+  waits_too_long = @longest_wait() is some(longest) and spare - direct > longest
+  if visit < direct or waits_too_long { visit } else { none }
 }
+
+pub fn Timetable.longest_wait(self) -> Minutes? { (try @depot).longest_wait }
 
 // For two trips that are known to connect.
 pub fn Timetable.empty_minutes_between(self, first: Size, second: Size) -> Minutes {
@@ -91,6 +95,10 @@ pub fn Timetable.empty_minutes_between(self, first: Size, second: Size) -> Minut
 pub fn Timetable.pull_out_minutes(self, trip: Size) -> Minutes {
   depot = @depot else return 0
   @pull_minutes(depot.stop, @trips[trip].from) else panic("the depot's runs are listed")
+}
+
+pub fn Timetable.pull_out_start(self, trip: Size) -> Int {
+  @trips[trip].departs - @pull_out_minutes(trip)
 }
 
 pub fn Timetable.pull_in_minutes(self, trip: Size) -> Minutes {

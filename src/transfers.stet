@@ -4,7 +4,7 @@
 // place where it departs. The cheapest hops between two trips add up to the minutes that a bus
 // drives empty between them, and no hops lead round in a circle.
 import ./connections { Connections }
-import ./timetable { Minutes, Timetable }
+import ./timetable { Depot, Minutes, Timetable }
 
 pub data Hop { place: Size, minutes: Minutes }
 
@@ -19,7 +19,13 @@ pub fn Transfers.of(table: Timetable, connections: Connections) -> Transfers {
     onward: List.filled(table.trips.size, List<Hop>()),
   }
 
-  transfers.add_drives(table, connections)
+  if table.depot is some(depot) and depot.longest_wait is not none {
+    transfers.add_short_waits(table, connections)
+    transfers.add_visits(table, depot)
+  } else {
+    transfers.add_drives(table, connections)
+  }
+
   transfers
 }
 
@@ -34,5 +40,67 @@ fn Transfers.add_drives(edit self, table: Timetable, connections: Connections) {
     if connections.next_departure[trip] is some(next) {
       @onward[trip].push(Hop { place: next, minutes: 0 })
     }
+  }
+}
+
+// With a longest wait, a bus only goes directly to a stretch of each stop's departures. It visits
+// the depot before any later one, which may take more empty minutes.
+fn Transfers.add_short_waits(edit self, table: Timetable, connections: Connections) {
+  var position = List.filled(table.trips.size, 0), stretches = Stretches()
+  for queue in connections.queues {
+    for at, trip in queue { position[trip] = at }
+  }
+
+  for first, followers in connections.earliest {
+    for follower in followers {
+      in_reach = connections.queues[table.trips[follower].from][position[follower]..]
+      direct_count = in_reach.partition_point(second => {
+        table.visit_between(table.trips[first], table.trips[second]) is none
+      })
+
+      if direct_count == 0 { continue }
+      place = @place_for(in_reach[..direct_count], edit stretches)
+      @after_trip[first].push(Hop { place, minutes: table.empty_minutes_between(first, follower) })
+    }
+  }
+}
+
+// The place that's been made for each stretch, by its first trip and its size.
+type Stretches = Map<(Size, Size), Size>
+
+// Returns a place that leads to just these departures, which are consecutive in a stop's queue. It
+// does so by two stretches whose size is a power of two, so that a hop to each trip isn't needed.
+fn Transfers.place_for(edit self, stretch: [Size], edit stretches: Stretches) -> Size {
+  if stretch.size == 1 { return stretch[0] }
+  if stretches.get((stretch[0], stretch.size)) is some(place) { return place }
+
+  var part = 1
+  while 2 * part < stretch.size { part *= 2 }
+  front = @place_for(stretch.first_items(part), edit stretches)
+  back = @place_for(stretch.last_items(part), edit stretches)
+
+  place = @onward.size
+  @onward.push([Hop { place: front, minutes: 0 }, Hop { place: back, minutes: 0 }])
+  stretches[(stretch[0], stretch.size)] = place
+  place
+}
+
+// The depot has a place for each time that a pull-out can start, and a bus waits from one to the
+// next. So there's a visit between trips that a bus runs directly too, but it's never the cheaper.
+fn Transfers.add_visits(edit self, table: Timetable, depot: Depot) {
+  leaving = List.filled_by(table.trips.size, trip => table.pull_out_start(trip))
+  times = Set.of(leaving).keys().sorted()
+  first_place = @onward.size
+  @onward.grow_by(times.size, [])
+  for place in first_place + 1..@onward.size { @onward[place - 1].push(Hop { place, minutes: 0 }) }
+
+  for trip, leaves in leaving {
+    gate = first_place + times.partition_point(time => time < leaves)
+    @onward[gate].push(Hop { place: trip, minutes: table.pull_out_minutes(trip) })
+
+    minutes: Int = table.pull_in_minutes(trip) + table.turning_minutes(depot.stop)
+    ready = table.trips[trip].arrives + table.recovery + minutes
+    place = first_place + times.partition_point(time => time < ready)
+    if place < @onward.size { @after_trip[trip].push(Hop { place, minutes }) }
   }
 }

@@ -75,6 +75,10 @@ fn all_moves(transfers: Transfers) -> List<Move> {
     moves.push(:run(trip))
   }
 
+  for place in transfers.after_trip.size..transfers.onward.size {
+    for hop in transfers.onward[place] { moves.push(:go_on(place, hop)) }
+  }
+
   moves
 }
 
@@ -100,7 +104,9 @@ fn links_in(table: Timetable, transfers: Transfers, moves: [Move], flows: [u32])
   }
 
   var next = List<Size?>.filled(table.trips.size, none)
-  for start in table.departure_order() {
+  var starts = table.departure_order()
+  for place in table.trips.size..traffic.size { starts.push(place) }
+  for start in starts {
     for first in replace(edit traffic[start].arriving, []) {
       var place = start
       while not replace(edit traffic[place].runs_trip, false) {

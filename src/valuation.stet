@@ -34,8 +34,6 @@ spec fn is_fair_between(table: Timetable, worths: [Worth], first: Size, second: 
     or worths[second].at_start <= worths[first].at_end + listed_minutes(table, first, second)
 }
 
-// Trying every pair of trips would be slow. A bus gains most from an early arrival where it's worth
-// little to a late departure where it's worth much, so only those are tried.
 pub fn Valuation.passes_check(self, table: Timetable) -> Bool {
   claim result == is_fair(table, self)
 
@@ -45,6 +43,11 @@ pub fn Valuation.passes_check(self, table: Timetable) -> Bool {
     if worth.at_end < -table.pull_in_minutes(trip) { return false }
   }
 
+  // A longest wait can make a wider gap take more empty minutes, so no pair stands for another.
+  if table.longest_wait() is not none { return is_every_pair_fair(table, @worths) }
+
+  // Trying every pair of trips is slow. A bus gains most from an early arrival where it's worth
+  // little to a late departure where it's worth much, so only those are tried.
   firsts = lowest_ends(table, @worths)
   seconds = highest_starts(table, @worths)
   for first in firsts {
@@ -65,6 +68,21 @@ pub fn Valuation.passes_check(self, table: Timetable) -> Bool {
         and seconds.first_where(kept => starts_higher(table, @worths, kept, second))
           is some(higher) {
       prove is_fair_between(table, @worths, lower, higher)
+    }
+  }
+
+  true
+}
+
+fn is_every_pair_fair(table: Timetable, worths: [Worth]) -> Bool {
+  require worths.size == table.trips.size
+  claim result == every first in 0..worths.size {
+    every second in 0..worths.size { is_fair_between(table, worths, first, second) }
+  }
+
+  for first in 0..worths.size {
+    for second in 0..worths.size {
+      if gains_too_much(table, worths, first, second) { return false }
     }
   }
 

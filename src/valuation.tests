@@ -36,6 +36,17 @@ test "a bus gains the minutes of its pull-out and its pull-in, and no more" {
   expect not valued(0, [(7, -10)]).passes_check(table)
 }
 
+test "with a longest wait, a visit's minutes don't excuse a gain over a shorter gap" {
+  var table = samples.written(["a,X,6:00,X,6:30", "b,X,6:35,X,7:00", "c,X,6:59,X,7:30"], [], 0)
+  table.stops.push("Yard")
+  table.depot = Depot { stop: 1, longest_wait: 5 }
+  table.empty_runs = Map.of_pairs([((1, 0), 4), ((0, 1), 4)])
+
+  // After a, the bus would wait for b, and visit the depot before c.
+  expect valued(9, [(0, 0), (0, 0), (8, 0)]).passes_check(table)
+  expect not valued(9, [(0, 0), (1, 0), (8, 0)]).passes_check(table)
+}
+
 // The proof covers the check's answer, but not how many trips it keeps.
 test "only the lowest points at each stop are kept" {
   points = [(0, 5, 5), (0, 1, 9), (0, 5, 5), (1, 9, 9), (0, 6, 5), (0, 7, 2), (0, 1, 10)]
