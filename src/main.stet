@@ -8,18 +8,20 @@ import ./timetable { Depot, Minutes, Timetable }
 
 // Plans each bus's day with as few buses as possible, and compares that with the old plan.
 data Options {
-  trips: cli.File,       // a CSV file with the columns trip, from, departs, to and arrives
-  empty_runs: cli.File,  // a CSV file with the columns from, to and minutes
-  recovery: Minutes,     // how long a bus has to pause after each trip
-  depot: Text?,          // the one stop where every bus starts and ends its day
-  old_days: Bool,        // print each bus's day in the old plan too
-}
+  trips: cli.File,         // a CSV file with the columns trip, from, departs, to and arrives
+  empty_runs: cli.File,    // a CSV file with the columns from, to and minutes
+  recovery: Minutes,       // how long a bus has to pause after each trip
+  depot: Text?,            // the one stop where every bus starts and ends its day
+  longest_wait: Minutes?,  // visit the depot rather than wait longer than this at a stop
+  old_days: Bool,          // print each bus's day in the old plan too
+} where longest_wait is none or depot is not none, "--longest-wait needs --depot"
 
 Options is cli.Cli {
   trips as "TRIPS",
   empty_runs as "EMPTY_RUNS",
   recovery as "--recovery MINUTES",
-  depot as "--depot STOP"
+  depot as "--depot STOP",
+  longest_wait as "--longest-wait MINUTES"
 }
 
 // cli.read keeps the last of a repeated option. Asking it to refuse repeats would refuse a second
@@ -40,7 +42,9 @@ fn read_file<T: Owned>(file: cli.File, parse: fn(Str) -> T fails input.BadLine) 
 // There's a depot just when one was asked for, and it's the stop with that name.
 spec fn has_depot_asked_for(table: Timetable, options: Options) -> Bool {
   depot = table.depot else return options.depot is none
-  options.depot is some(name) and input.names_stop(table.stops, depot.stop, name.trim())
+  depot.longest_wait == options.longest_wait
+    and options.depot is some(name)
+    and input.names_stop(table.stops, depot.stop, name.trim())
 }
 
 fn read_timetable(options: Options) -> (Timetable, IgnoredRuns) {
@@ -66,7 +70,7 @@ fn read_timetable(options: Options) -> (Timetable, IgnoredRuns) {
   var table = read_file(options.trips, text => input.read_trips(text, options.recovery))
   if options.depot is some(name) {
     stop = input.depot_stop(name, edit table.stops) catch e { fail BadInput { message: "{e}" } }
-    table.depot = Depot { stop }
+    table.depot = Depot { stop, longest_wait: options.longest_wait }
   }
 
   empty_runs = read_file(options.empty_runs, text => input.read_empty_runs(text, table.stops))

@@ -508,3 +508,225 @@ test "the longest pull-outs and pull-ins don't overflow" with scenarios {
     expect printed_apart.contains("  2  pull-in   71582795:30   Market  143165583:45  Yard\n")
   })
 }
+
+test "a bus visits rather than wait too long, unless it has no time to" with scenarios {
+  trips = """
+    trip,from,departs,to,arrives
+    a,Harbor,06:00,Market,06:30
+    b,Market,07:05,Market,07:30
+    c,Market,08:06,Harbor,08:30
+    d,Harbor,09:19,Harbor,09:45
+    e,Harbor,10:35,Harbor,11:00
+    f,Market,11:50,Market,12:20
+    """
+
+  runs = """
+    from,to,minutes
+    Yard,Market,10
+    Market,Yard,12
+    Yard,Harbor,20
+    Harbor,Yard,25
+    Market,Harbor,15
+    Harbor,Market,15
+    """
+
+  stdout = """
+    6 trips, with 5 minutes of recovery after each
+    Depot: Yard
+    Longest wait: 30 minutes
+
+    Plan                        Buses  Empty minutes
+    Old: first available bus        1            114
+    Rematched                       1            114
+    New: rematched and trimmed      1            114
+
+    The new plan needs as many buses, and drives empty for just as long.
+
+    THE NEW PLAN
+    Bus  Work      Start  From    End    To
+      1  pull-out  05:40  Yard    06:00  Harbor
+      1  trip a    06:00  Harbor  06:30  Market
+      1  trip b    07:05  Market  07:30  Market
+      1  pull-in   07:35  Market  07:47  Yard
+      1  pull-out  07:56  Yard    08:06  Market
+      1  trip c    08:06  Market  08:30  Harbor
+      1  trip d    09:19  Harbor  09:45  Harbor
+      1  pull-in   09:50  Harbor  10:15  Yard
+      1  pull-out  10:15  Yard    10:35  Harbor
+      1  trip e    10:35  Harbor  11:00  Harbor
+      1  empty     11:05  Harbor  11:20  Market
+      1  trip f    11:50  Market  12:20  Market
+      1  pull-in   12:25  Market  12:37  Yard
+
+    WHY FEWER BUSES CAN'T DO IT
+    Check that only a later trip can follow a key trip or a later trip.
+    So no bus can run two key trips. With 1 key trip, that takes at least 1 bus.
+
+    Role  Trip  Start  From    End    To
+    key   f     11:50  Market  12:20  Market
+
+    """
+
+  with_example(() => {
+    expect run_on(trips, runs, "--recovery 5 --depot Yard --longest-wait 30")
+      == CommandResult { stdout }
+  })
+}
+
+test "the new plan spares a bus a long wait by giving it an earlier trip" with scenarios {
+  trips = """
+    trip,from,departs,to,arrives
+    a,Market,07:00,Market,07:30
+    b,Market,07:10,Market,08:00
+    c,Market,08:25,Market,09:00
+    d,Market,08:55,Market,09:20
+    """
+
+  runs = """
+    from,to,minutes
+    Yard,Market,10
+    Market,Yard,12
+    Yard,Harbor,20
+    Harbor,Yard,25
+    Market,Harbor,15
+    Harbor,Market,15
+    """
+
+  stdout = """
+    4 trips, with 5 minutes of recovery after each
+    Depot: Yard
+    Longest wait: 45 minutes
+
+    Plan                        Buses  Empty minutes
+    Old: first available bus        2             88
+    Rematched                       2             88
+    New: rematched and trimmed      2             66
+
+    The new plan needs as many buses, and drives empty for 22 minutes less.
+
+    The plans ignore 4 empty runs. Check the spelling of each stop below, which no trip uses.
+      Harbor
+
+    THE NEW PLAN
+    Bus  Work      Start  From    End    To
+      1  pull-out  06:50  Yard    07:00  Market
+      1  trip a    07:00  Market  07:30  Market
+      1  pull-in   07:35  Market  07:47  Yard
+      1  pull-out  08:45  Yard    08:55  Market
+      1  trip d    08:55  Market  09:20  Market
+      1  pull-in   09:25  Market  09:37  Yard
+
+      2  pull-out  07:00  Yard    07:10  Market
+      2  trip b    07:10  Market  08:00  Market
+      2  trip c    08:25  Market  09:00  Market
+      2  pull-in   09:05  Market  09:17  Yard
+
+    THE OLD PLAN
+    Bus  Work      Start  From    End    To
+      1  pull-out  06:50  Yard    07:00  Market
+      1  trip a    07:00  Market  07:30  Market
+      1  pull-in   07:35  Market  07:47  Yard
+      1  pull-out  08:15  Yard    08:25  Market
+      1  trip c    08:25  Market  09:00  Market
+      1  pull-in   09:05  Market  09:17  Yard
+
+      2  pull-out  07:00  Yard    07:10  Market
+      2  trip b    07:10  Market  08:00  Market
+      2  pull-in   08:05  Market  08:17  Yard
+      2  pull-out  08:45  Yard    08:55  Market
+      2  trip d    08:55  Market  09:20  Market
+      2  pull-in   09:25  Market  09:37  Yard
+
+    WHY FEWER BUSES CAN'T DO IT
+    Check that only a later trip can follow a key trip or a later trip.
+    So no bus can run two key trips. With 2 key trips, that takes at least 2 buses.
+
+    Role  Trip  Start  From    End    To
+    key   c     08:25  Market  09:00  Market
+    key   d     08:55  Market  09:20  Market
+
+    """
+
+  with_example(() => {
+    expect run_on(trips, runs, "--recovery 5 --depot Yard --longest-wait 45 --old-days")
+      == CommandResult { stdout }
+  })
+}
+
+test "trips may use the depot, and a bus may leave it before midnight" with scenarios {
+  trips = """
+    trip,from,departs,to,arrives
+    a,Harbor,00:05,Market,00:35
+    b,Market,00:44,Market,01:10
+    c,Market,05:00,Market,05:30
+    d,Market,00:20,Market,23:59
+    """
+
+  runs = """
+    from,to,minutes
+    Market,Harbor,15
+    Market,Market,4
+    """
+
+  stdout = """
+    4 trips, with 5 minutes of recovery after each
+    Depot: Market
+    Longest wait: 1 minute
+
+    Plan                        Buses  Empty minutes
+    Old: first available bus        2             23
+    Rematched                       2             23
+    New: rematched and trimmed      2             23
+
+    The new plan needs as many buses, and drives empty for just as long.
+
+    THE NEW PLAN
+    Bus  Work      Start   From    End    To
+      1  pull-out  -00:10  Market  00:05  Harbor
+      1  trip a    00:05   Harbor  00:35  Market
+      1  empty     00:40   Market  00:44  Market
+      1  trip b    00:44   Market  01:10  Market
+      1  pull-in   01:15   Market  01:15  Market
+      1  empty     01:15   Market  01:19  Market
+      1  pull-out  05:00   Market  05:00  Market
+      1  trip c    05:00   Market  05:30  Market
+      1  pull-in   05:35   Market  05:35  Market
+
+      2  pull-out  00:20   Market  00:20  Market
+      2  trip d    00:20   Market  23:59  Market
+      2  pull-in   24:04   Market  24:04  Market
+
+    WHY FEWER BUSES CAN'T DO IT
+    Check that only a later trip can follow a key trip or a later trip.
+    So no bus can run two key trips. With 2 key trips, that takes at least 2 buses.
+
+    Role  Trip  Start  From    End    To
+    key   d     00:20  Market  23:59  Market
+    key   c     05:00  Market  05:30  Market
+
+    """
+
+  with_example(() => {
+    expect run_on(trips, runs, "--recovery 5 --depot Market --longest-wait 1")
+      == CommandResult { stdout }
+  })
+}
+
+test "a longest wait needs a depot, and has the range of the recovery" with scenarios {
+  trips = "trip,from,departs,to,arrives\na,Market,06:00,Harbor,06:30\n"
+  runs = "from,to,minutes\n{yard_runs}Market,Harbor,15\nHarbor,Market,15\n"
+  with_example(() => {
+    expect run_on(trips, runs, "--recovery 5 --longest-wait 30")
+      == refusal("--longest-wait needs --depot (see --help)")
+
+    command = "trips runs --recovery 5 --depot Yard --longest-wait"
+    for (given, shown) in [("0", "0"), ("4294967295", "4,294,967,295")] {
+      expect run_command("{command} {given}").stdout.contains("\nLongest wait: {shown} minutes\n\n")
+    }
+
+    for given in ["-1", "4294967296"] {
+      expect run_command("{command} {given}")
+        == refusal("--longest-wait must be 0 to 4294967295 (see --help)")
+    }
+  })
+}

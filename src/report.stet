@@ -90,7 +90,9 @@ fn comparison(schedule: Schedule) -> Text {
 // Its lines go directly under the report's first. The name is shown as the tables show it.
 fn depot_heading(table: Timetable) -> Text {
   depot = table.depot else return ""
-  unicode.format_table([["Depot: {table.stops[depot.stop]}"]], [])
+  heading = unicode.format_table([["Depot: {table.stops[depot.stop]}"]], [])
+  longest_wait = depot.longest_wait else return heading
+  "{heading}Longest wait: {count_minutes(longest_wait)}\n"
 }
 
 fn totals_row(name: Str, table: Timetable, plan: Plan) -> List<Text> {
