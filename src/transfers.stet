@@ -68,19 +68,25 @@ fn Transfers.add_short_waits(edit self, table: Timetable, connections: Connectio
 // The place that's been made for each stretch, by its first trip and its size.
 type Stretches = Map<(Size, Size), Size>
 
-// Returns a place that leads to just these departures, which are consecutive in a stop's queue. It
-// does so by two stretches whose size is a power of two, so that a hop to each trip isn't needed.
+// More parts make more hops, and fewer make longer paths, which slow the search for a flow.
+const most_parts = 16
+
+// Returns a place that leads to just these departures, which are consecutive in a stop's queue. A
+// long stretch is covered by a few equal parts, which other stretches share.
 fn Transfers.place_for(edit self, stretch: [Size], edit stretches: Stretches) -> Size {
   if stretch.size == 1 { return stretch[0] }
   if stretches.get((stretch[0], stretch.size)) is some(place) { return place }
 
   var part = 1
-  while 2 * part < stretch.size { part *= 2 }
-  front = @place_for(stretch.first_items(part), edit stretches)
-  back = @place_for(stretch.last_items(part), edit stretches)
+  while most_parts * part < stretch.size { part *= most_parts }
+  var hops = List<Hop>()
+  for at in 0..stretch.size by part {
+    start = min(at, stretch.size - part)  // The last part may overlap the one before it.
+    hops.push(Hop { place: @place_for(stretch[start..start + part], edit stretches), minutes: 0 })
+  }
 
   place = @onward.size
-  @onward.push([Hop { place: front, minutes: 0 }, Hop { place: back, minutes: 0 }])
+  @onward.push(hops)
   stretches[(stretch[0], stretch.size)] = place
   place
 }

@@ -22,3 +22,15 @@ test "the cheapest hops between two trips take the minutes that the rules give" 
       == table.trips.map(second => model.drive_between(table, trip, second))
   }
 }
+
+test "a stretch of any size leads to its own departures, and no others" {
+  trips = List<Size>.filled_by(600, trip => trip)
+  var transfers = Transfers { after_trip: List.filled(600, []), onward: List.filled(600, []) }
+  var stretches = Stretches()
+  for size in 1..550 {
+    start = size % 7
+    place = transfers.place_for(trips[start..start + size], edit stretches)
+    expect transfers.cheapest([Hop { place, minutes: 0 }]).map(minutes => minutes == 0)
+      == trips.map(trip => start <= trip < start + size)
+  }
+}
