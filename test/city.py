@@ -13,11 +13,11 @@ from collections import namedtuple
 
 # trips is {id: (departs, from, arrives, to)} in the file's order.
 # runs is {(from, to): minutes}, also in the file's order.
-Timetable = namedtuple("Timetable", "trips runs recovery")
+Timetable = namedtuple("Timetable", "trips runs recovery depot longest_wait", defaults=[None, None])
 
 
 def clock(minutes):
-    return f"{minutes // 60:02}:{minutes % 60:02}"
+    return f"{'-' if minutes < 0 else ''}{abs(minutes) // 60:02}:{abs(minutes) % 60:02}"
 
 
 def make_city(route_count, longest_empty_run):
@@ -65,14 +65,15 @@ def make_village(seed):
     return Timetable(trips, {leg: rng.choice([0, 1, 2, 8]) for leg in legs}, rng.randrange(4))
 
 
-def used_stops(trips):
-    return {trip[column] for trip in trips.values() for column in (1, 3)}
+def used_stops(table):
+    stops = {trip[column] for trip in table.trips.values() for column in (1, 3)}
+    return stops | {table.depot} if table.depot else stops
 
 
 def with_unused_stops(table, count, seed):
     """Scatters up to `count` more runs among the others. Each has a stop that no trip uses."""
     rng = random.Random(seed)
-    used = sorted(used_stops(table.trips))
+    used = sorted(used_stops(table))
     unused = [stop.lower() for stop in used] + [f"Old Mill {n}" for n in range(count // 2)]
     stops, rows = used + unused, list(table.runs.items())
     for _ in range(count):
@@ -82,7 +83,7 @@ def with_unused_stops(table, count, seed):
 
 
 def plan(table):
-    trips, runs, recovery = table
+    trips, runs, recovery, depot, longest_wait = table
     with open("trips.csv", "w") as file:
         file.write("trip,from,departs,to,arrives\n")
         for name, (departs, start, arrives, end) in trips.items():
@@ -92,6 +93,10 @@ def plan(table):
         file.writelines(f"{a},{b},{minutes}\n" for (a, b), minutes in runs.items())
 
     arguments = ["trips.csv", "runs.csv", "--recovery", str(recovery), "--old-days"]
+    if depot:
+        arguments += ["--depot", depot]
+    if longest_wait is not None:
+        arguments += ["--longest-wait", str(longest_wait)]
     return subprocess.check_output([os.environ["PROGRAM"], *arguments], text=True)
 
 
@@ -103,23 +108,64 @@ def empty_minutes(runs, here, there):
     return runs.get((here, there), 0 if here == there else None)
 
 
+def pull_minutes(runs, here, there):
+    return 0 if here == there else runs[here, there]
+
+
+def ways(table, here, ready, there, departs):
+    """Returns the minutes of going directly and of a visit, or None for one that's not in time."""
+    runs, depot = table.runs, table.depot
+    direct, visit = empty_minutes(runs, here, there), None
+    if depot:
+        turning = runs.get((depot, depot), 0)
+        visit = pull_minutes(runs, here, depot) + turning + pull_minutes(runs, depot, there)
+    return [None if way is None or ready + way > departs else way for way in (direct, visit)]
+
+
+def can_reach(table, here, ready, there, departs):
+    return ways(table, here, ready, there, departs) != [None, None]
+
+
+def pull_out(table, there, departs):
+    leaves = departs - pull_minutes(table.runs, table.depot, there)
+    return ("pull-out", leaves, table.depot, departs, there)
+
+
+def pull_in(table, here, ready):
+    back = ready + pull_minutes(table.runs, here, table.depot)
+    return ("pull-in", ready, here, back, table.depot)
+
+
+def moves_between(table, here, ready, there, departs):
+    """Returns the rows between two trips, each as (work, start, from, end, to)."""
+    direct, visit = ways(table, here, ready, there, departs)
+    assert (direct, visit) != (None, None), f"the bus can't be at {there} by {clock(departs)}"
+    longest_wait = float("inf") if table.longest_wait is None else table.longest_wait
+    if visit is not None and (
+        direct is None or visit < direct or departs - (ready + direct) > longest_wait
+    ):
+        inward, depot = pull_in(table, here, ready), table.depot
+        back, turning = inward[3], table.runs.get((depot, depot), 0)
+        turn = [("empty", back, depot, back + turning, depot)] if turning else []
+        return [inward, *turn, pull_out(table, there, departs)]
+    return [("empty", ready, here, ready + direct, there)] if here != there or direct else []
+
+
 def counted(number, one, many):
     return f"{number:,} {one if number == 1 else many}"
 
 
 def first_available(table):
     """Returns the days that the old plan's rule gives."""
-    trips, runs, recovery = table
+    trips, recovery = table.trips, table.recovery
     days, buses = [], []
     for name in sorted(trips, key=lambda name: trips[name][0]):
         departs, start, arrives, end = trips[name]
         for bus, (ready, here) in enumerate(buses):
-            if ready <= departs:
-                drive = empty_minutes(runs, here, start)
-                if drive is not None and ready + drive <= departs:
-                    days[bus].append(name)
-                    buses[bus] = (arrives + recovery, end)
-                    break
+            if ready <= departs and can_reach(table, here, ready, start, departs):
+                days[bus].append(name)
+                buses[bus] = (arrives + recovery, end)
+                break
         else:
             days.append([name])
             buses.append((arrives + recovery, end))
@@ -128,7 +174,7 @@ def first_available(table):
 
 def audit_days(section, table):
     """Returns each bus's trips, and the buses' empty minutes."""
-    trips, runs, recovery = table
+    trips, recovery = table.trips, table.recovery
     days = {}
     for bus, *row in (line.split() for line in section.splitlines()[1:] if line):
         days.setdefault(bus, []).append(row)
@@ -138,20 +184,19 @@ def audit_days(section, table):
     for rows in days.values():
         names = [row[1] for row in rows if row[0] == "trip"]
         run.append(names)
-        expected, ready, here = [], 0, None
+        moves, ready, here = [], 0, None
         for name in names:
             departs, start, arrives, end = trips[name]
             if here is not None:
-                drive = empty_minutes(runs, here, start)
-                assert drive is not None, f"the bus can't get to {name}"
-                if here != start or drive > 0:
-                    expected.append(["empty", *cells(ready, here, ready + drive, start)])
-                total += drive
-                ready += drive
-            assert ready <= departs, f"the bus is late for {name}"
-            expected.append(["trip", name, *cells(*trips[name])])
+                moves += moves_between(table, here, ready, start, departs)
+            elif table.depot:
+                moves.append(pull_out(table, start, departs))
+            moves.append((f"trip {name}", *trips[name]))
             ready, here = arrives + recovery, end
-        assert rows == expected, rows
+        if table.depot:
+            moves.append(pull_in(table, here, ready))
+        assert rows == [work.split() + cells(*span) for work, *span in moves], rows
+        total += sum(end - start for work, start, _, end, _ in moves if not work.startswith("trip"))
 
     assert sorted(name for day in run for name in day) == sorted(trips), "a trip isn't run once"
     return run, total
@@ -159,7 +204,7 @@ def audit_days(section, table):
 
 def audit_bound(section, table):
     """Returns the fewest buses that the printed roles allow."""
-    trips, runs, recovery = table
+    trips, recovery = table.trips, table.recovery
     argument, rows = section.split("\n\n")
     roles = {}
     for role, name, *row in (line.split() for line in rows.splitlines()[1:]):
@@ -175,8 +220,8 @@ def audit_bound(section, table):
             last_forbidden[start] = max(departs, last_forbidden.get(start, 0))
     for here, ready in first_ready.items():
         for there, departs in last_forbidden.items():
-            drive = empty_minutes(runs, here, there)
-            assert drive is None or ready + drive > departs, f"{here} to {there} breaks the bound"
+            is_broken = can_reach(table, here, ready, there, departs)
+            assert not is_broken, f"{here} to {there} breaks the bound"
 
     keys, bridges = (list(roles.values()).count(role) for role in ("key", "bridge"))
     counts = counted(keys, "key trip", "key trips")
@@ -191,13 +236,18 @@ def audit_bound(section, table):
 
 def audit_summary(summary, table, old, new):
     """Checks the sentences around the totals."""
-    trips, runs, recovery = table
+    trips, runs, recovery, depot, longest_wait = table
     saved, extra = old[0] - new[0], new[1] - old[1]
     fleet = f"saves {counted(saved, 'bus', 'buses')}" if saved else "needs as many buses"
     driving = f"{counted(abs(extra), 'minute', 'minutes')} {'more' if extra > 0 else 'less'}"
     assert f"plan {fleet}, and drives empty for {driving if extra else 'just as long'}." in summary
     pause = counted(recovery, "minute", "minutes")
-    assert summary.startswith(f"{counted(len(trips), 'trip', 'trips')}, with {pause} of recovery")
+    heading = f"{counted(len(trips), 'trip', 'trips')}, with {pause} of recovery after each\n"
+    if depot:
+        heading += f"Depot: {depot}\n"
+    if longest_wait is not None:
+        heading += f"Longest wait: {counted(longest_wait, 'minute', 'minutes')}\n"
+    assert summary.startswith(f"{heading}\nPlan ")
 
     starts, ends = ({trip[column] for trip in trips.values()} for column in (1, 3))
     unlisted = {(a, b) for a in ends for b in starts if a != b and (a, b) not in runs}
@@ -206,11 +256,23 @@ def audit_summary(summary, table, old, new):
     if warning:
         assert warning[1] == counted(len(unlisted), "pair", "pairs")
         assert (warning[2], warning[3]) in unlisted
+        rule = "a bus has to go by way of the depot" if depot else "no bus can drive empty there"
+        assert f"{warning[0]}\nThe plans and the bound assume that {rule}.\n" in summary
+
+
+def audit_numbers(days, table):
+    """Checks that the buses are numbered as they start work, and then by the file's order."""
+    rows = {name: row for row, name in enumerate(table.trips)}
+    starts = []
+    for first, *_ in days:
+        departs, start, _, _ = table.trips[first]
+        starts.append((pull_out(table, start, departs)[1] if table.depot else departs, rows[first]))
+    assert starts == sorted(starts), "the buses are out of order"
 
 
 def audit_ignored(report, table):
     """Checks that each run that can't apply is owned up to. Returns the rest of the report."""
-    used = used_stops(table.trips)
+    used = used_stops(table)
     ignored = [leg for leg in table.runs if not used.issuperset(leg)]
     unused = dict.fromkeys(stop for leg in ignored for stop in leg if stop not in used)
     if ignored:
@@ -236,6 +298,7 @@ def audit(report, table):
     assert (len(old_days), old_minutes) == old and (len(new_days), new_minutes) == new
     assert audit_bound(evidence, table) == new[0] == rematched[0] <= old[0]
     assert new[1] <= rematched[1]
+    audit_numbers(new_days, table)
     audit_summary(summary, table, old, new)
     audit_ignored(report, table)
     return f"old {old}, rematched {rematched}, new {new}"
@@ -249,8 +312,7 @@ def audit_city(city):
     return report
 
 
-def audit_village(seed):
-    village = make_village(seed)
+def audit_village(village, seed):
     report = plan(village)
     try:
         audit(report, village)
@@ -279,11 +341,12 @@ ISLAND = {
     "out2": (420, "Slip", 440, "South"),
 }
 
-expect_odd_rows("".join(audit_village(seed) for seed in range(300)))
+if __name__ == "__main__":
+    expect_odd_rows("".join(audit_village(make_village(seed), seed) for seed in range(300)))
 
-routes = int(sys.argv[1]) if len(sys.argv) > 1 else 160
-audit_city(make_city(routes, longest_empty_run=1000))
-city = make_city(routes, longest_empty_run=8)
-city = city._replace(trips=city.trips | ISLAND)
-assert re.search(r"^bridge +ferry ", audit_city(city), re.M)
-expect_odd_rows(audit_city(with_odd_runs(city)))
+    routes = int(sys.argv[1]) if len(sys.argv) > 1 else 160
+    audit_city(make_city(routes, longest_empty_run=1000))
+    city = make_city(routes, longest_empty_run=8)
+    city = city._replace(trips=city.trips | ISLAND)
+    assert re.search(r"^bridge +ferry ", audit_city(city), re.M)
+    expect_odd_rows(audit_city(with_odd_runs(city)))
