@@ -166,9 +166,8 @@ pub fn check_depot_runs(table: Timetable) {
   depot = table.depot else return
   var missing = Set<(Stop, Stop)>()
   for trip in table.trips {
-    for (from, to) in [(depot.stop, trip.from), (trip.to, depot.stop)] {
-      if table.pull_minutes(from, to) is none { missing.add((from, to)) }
-    }
+    if table.pull_minutes(depot.stop, trip.from) is none { missing.add((depot.stop, trip.from)) }
+    if table.pull_minutes(trip.to, depot.stop) is none { missing.add((trip.to, depot.stop)) }
   }
 
   (from, to) = missing.keys().first() else return

@@ -2,7 +2,7 @@
 import ./plan {
   Plan, empty_driving, empty_driving_in, empty_driving_until, is_day, is_workable, listed_minutes,
 }
-import ./timetable { Stop, Timetable, Trip }
+import ./timetable { Stop, Timetable, Trip, can_visit }
 
 // A run from or to the depot may lie outside the service day.
 pub data Span { start: Int, from: Stop, end: Int, to: Stop }
@@ -47,15 +47,34 @@ pub spec fn is_faithful(table: Timetable, line: Line) -> Bool {
   }
 }
 
+// Whether a bus waits at a stop for more than the longest wait, though it has time to visit the
+// depot. It's `ready` at `from` after its recovery, and `there` at `to` after any empty run.
+spec fn overstays(
+  table: Timetable,
+  from: Stop,
+  ready: Int,
+  to: Stop,
+  there: Int,
+  departs: Int,
+) -> Bool {
+  table.longest_wait() is some(longest)
+    and departs - there > longest
+    and can_visit(table, from, ready, to, departs)
+}
+
 // A bus goes on from where it stopped. After a trip it recovers, and between two it turns round if
-// that takes time. A pull-out ends as its trip departs.
+// that takes time. A pull-out ends as its trip departs, so a bus only waits in the depot, or
+// between two trips that it runs directly.
 pub spec fn leads_to(table: Timetable, last: Line, next: Line) -> Bool {
   (stop, end, start) = (last.span.to, last.span.end, next.span.start)
   turning = table.empty_runs.get((stop, stop)) else 0
   next.bus == last.bus and next.span.from == stop and match (last.work, next.work) {
-    (:trip(_), :trip(_)) => end + table.recovery <= start and turning == 0
+    (:trip(_), :trip(_)) => end + table.recovery <= start
+      and turning == 0
+      and not overstays(table, stop, end + table.recovery, stop, end + table.recovery, start)
     (:trip(_), :empty | :pull_in) => end + table.recovery == start
-    (:empty, :trip(_)) => end <= start
+    (:empty, :trip(_)) =>
+      end <= start and not overstays(table, last.span.from, last.span.start, stop, end, start)
     (:pull_in, :turn) => end == start and turning > 0
     (:pull_in, :pull_out) => end <= start and turning == 0
     (:turn, :pull_out) => end <= start
@@ -133,9 +152,20 @@ fn day_lines(table: Timetable, bus: Size, day: [Size]) -> List<Line> {
 
   var work = List<Line>()
   if table.depot is some(depot) { work.push(pull_out(table, bus, depot.stop, day[0])) }
-  for done, trip in day {
-    if done > 0 { work.append(lines_between(table, bus, day[done - 1], trip)) }
-    work.push(Line { bus, work: :trip(trip), span: Span.of(table.trips[trip]) })
+  work.push(trip_line(table, bus, day[0]))
+  for done in 1..day.size {
+    invariant work.size > 0 and can_start_day(table, work[0])
+    invariant work[work.size - 1] == trip_line(table, bus, day[done - 1])
+    invariant every line in work { line.bus == bus and is_faithful(table, line) }
+    invariant every other in 0..table.trips.size {
+      work.count(line => line.work == :trip(other)) == day[..done].count_of(other)
+    }
+
+    invariant every at in 1..work.size { leads_to(table, work[at - 1], work[at]) }
+    invariant minutes_shown_empty(work) == empty_driving_until(table, day[..done])
+
+    work.append(lines_between(table, bus, day[done - 1], day[done]))
+    work.push(trip_line(table, bus, day[done]))
   }
 
   if table.depot is some(depot) {
@@ -145,8 +175,29 @@ fn day_lines(table: Timetable, bus: Size, day: [Size]) -> List<Line> {
   work
 }
 
+fn trip_line(table: Timetable, bus: Size, trip: Size) -> Line {
+  Line { bus, work: :trip(trip), span: Span.of(table.trips[trip]) }
+}
+
+// A bus can work `last`, these lines and `next` in turn.
+spec fn joins(table: Timetable, last: Line, lines: [Line], next: Line) -> Bool {
+  if lines.size == 0 { return leads_to(table, last, next) }
+  leads_to(table, last, lines[0])
+    and (every at in 1..lines.size { leads_to(table, lines[at - 1], lines[at]) })
+    and leads_to(table, lines[lines.size - 1], next)
+}
+
 // The bus recovers first, and then drives. There's no line if it stays where it is.
 fn lines_between(table: Timetable, bus: Size, first: Size, second: Size) -> List<Line> {
+  proved require first < table.trips.size and second < table.trips.size
+  proved require table.allows(table.trips[first], table.trips[second])
+  claim every line in result {
+    line.bus == bus and is_faithful(table, line) and line.work is not :trip(_)
+  }
+
+  claim joins(table, trip_line(table, bus, first), result, trip_line(table, bus, second))
+  claim minutes_shown_empty(result) == listed_minutes(table, first, second)
+
   if table.depot is some(depot)
       and table.visit_between(table.trips[first], table.trips[second]) is not none {
     return visit(table, bus, first, depot.stop, second)

@@ -55,6 +55,18 @@ pub proof fn empty_driving_is_least(schedule: Schedule, rival: Plan) {
   no_plan_drives_less(schedule.table, schedule.valuation, rival)
 }
 
+// A longest wait changes how a bus gets from trip to trip, but never how many buses there are.
+pub proof fn longest_wait_keeps_the_fleet(one: Schedule, other: Schedule) {
+  require identical(one.table.trips, other.table.trips)
+  require identical(one.table.empty_runs, other.table.empty_runs)
+  require one.table.recovery == other.table.recovery,
+    one.table.depot?.stop == other.table.depot?.stop
+  claim one.trimmed.days.size == other.trimmed.days.size
+
+  fleet_is_smallest(one, other.trimmed)
+  fleet_is_smallest(other, one.trimmed)
+}
+
 // Only a bug, here or in the Go code, can cause this.
 pub data FailedCheck {}
 
