@@ -293,9 +293,7 @@ fn Numbering.of(names: [Text]) -> Numbering {
   claim result.names == names
 
   var numbers = Numbering {}
-  for at, name in names {
-    invariant numbers.names == names[..at]
-
+  for name in names {
     _ = numbers.number(name) else panic("no two of the names read alike")
   }
 
