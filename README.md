@@ -22,8 +22,9 @@ That prints [example/report.txt](example/report.txt), which begins:
 - **Trips** is a CSV file with the columns `trip,from,departs,to,arrives`. Times are HH:MM, and go
   past 24:00 after midnight. Each trip has its own name, and arrives after it departs.
 - **Empty runs** is a CSV file with the columns `from,to,minutes`. A row goes one way. A bus only
-  drives empty by a single listed run, and can stay at its stop without one.
+  drives empty by a single listed run, or by way of a depot. It can stay at its stop without one.
 - `--recovery` is how many minutes a bus pauses after each trip, before any empty run.
+- `--depot` and `--longest-wait` run the buses from [a depot](#a-depot).
 - `--old-days` prints each bus's day in the old plan too.
 
 One file of empty runs can serve many timetables, so a row is ignored if no trip uses one of its
@@ -43,6 +44,32 @@ A made-up city of 22,000 trips takes about 8 seconds, and one of 51,000 about a 
 of empty runs matters too: 10,000 trips with a run between every two of 1,000 stops take about a
 minute and 1 GB.
 
+## A depot
+List the depot's runs with the other empty runs, and name it:
+
+    tmp/main example/trips.csv example/depot-runs.csv --recovery 5 --depot Yard --longest-wait 15
+
+That prints [example/depot-report.txt](example/depot-report.txt), in which the second bus's day is:
+
+    2  pull-out  05:50  Yard     06:00  Airport
+    2  trip 201  06:00  Airport  06:30  Harbor
+    2  trip 202  06:45  Harbor   07:20  Airport
+    2  trip 103  07:35  Airport  08:05  Market
+    2  pull-in   08:10  Market   08:14  Yard
+    2  pull-out  08:25  Yard     08:35  Airport
+    2  trip 302  08:35  Airport  09:05  Harbor
+    2  pull-in   09:10  Harbor   09:25  Yard
+
+- Every bus starts and ends its day at the depot, and those runs count as empty minutes. A run has
+  to be listed from the depot to each stop where trips start, and back from each where they end.
+  Trips may use the depot, and its runs aren't ignored if none does.
+- Between two trips a bus may visit the depot, and takes any turning time that's listed there. It
+  does so if that's the only way in time, or has fewer empty minutes than going directly.
+- With `--longest-wait`, it also visits rather than wait longer than that at a stop, after its
+  recovery and any empty run. A bus with no time to visit still waits, so the fleet doesn't change.
+
+With a longest wait of 45, a made-up city of 13,000 trips and 130 stops takes 15 to 30 seconds.
+
 ## Limits
 - 00:05 is the start of the service day, and 24:05 is after midnight. No option changes that.
 - Lookalike letters from different alphabets, such as a Latin A and a Cyrillic one, make different
@@ -50,15 +77,16 @@ minute and 1 GB.
 - One recovery time applies to every trip, and `--recovery` is required.
 - The new plan may drive empty for longer than the old one, since the fleet comes first.
 - The floor on empty driving is checked, but isn't printed.
-- Driving to and from a depot isn't counted, for now. A bus starts at its first trip and ends at its
-  last.
+- There's one depot, of any size: it holds however many buses come. Without `--depot`, a bus starts
+  at its first trip and ends at its last.
 
 ## Checking the bound
 The report ends by calling some trips *key trips*, *later trips* or *bridges*. Check one thing: only
 a later trip or a bridge can follow a key trip or a later trip. A bus then has to run a bridge
 between any two of its key trips, so every plan needs as many buses as there are key trips, less the
-bridges. That is the new plan's fleet. Often there are no bridges. `audit_bound` in test/city.py
-makes this check from the printed report.
+bridges. That is the new plan's fleet. Often there are no bridges. With a depot, a trip can follow
+another if there's time either to go directly or to visit. `audit_bound` in test/city.py makes this
+check from the printed report.
 
 ## What's proved, checked and tested
 The rules are numbered as in NOTES.md.
@@ -66,33 +94,43 @@ The rules are numbered as in NOTES.md.
 **Checked on every run,** by checks that are proved to accept exactly what they should. If one
 fails, no plan is printed.
 - Each plan runs every trip exactly once (1). Plans have no times of their own, so none moves a trip.
-- Each connection has time for the recovery minutes and the listed empty run (2).
+- Each connection has time for the recovery minutes and the listed empty run, or for a visit (2).
 - The bound's roles obey the rule above, and the new and rematched plans have exactly the bound's
   number of buses.
 - The new plan's empty minutes exactly meet a floor for its fleet. src/valuation.stet explains that
   evidence, which isn't printed.
 
-The old Go test is also asked about every connection in the new plan, on every run.
+The old Go test is also asked about every connection in the new plan, on every run. It knows nothing
+of depots, so it's given a visit as a single run.
 
 **Proved** of every result that passes those checks, whatever the Go code and the searches do:
 - No plan that obeys rules 1 and 2 has fewer buses than the new one (5). So the fleet is never
   larger than the old plan's (3), and trimming never adds a bus (4).
 - No such plan with the same number of buses drives empty for fewer minutes (6). So trimming never
-  adds empty driving.
+  adds empty driving. With a depot, that counts each day's pull-out and pull-in, and every plan
+  chooses between going directly and visiting by the same rule.
+- Two results that differ only in `--longest-wait` have new plans with the same fleet (10).
 
 **Proved** of the way from the files to the report, whenever one is printed for at least one trip:
 - The trips are the rows of the trips file, with the names, stops and times that they give. The
-  empty runs are just those that the other file lists between those stops.
-- Each of that file's other rows is counted once as ignored. Every stop in them that no trip uses is
-  listed once, and no other stop is. The count and the list come just before the new plan (7).
+  empty runs are just those that the other file lists between those stops and any depot.
+- The depot and the longest wait are those that were asked for, and every trip can be reached from
+  the depot, and left for it, by a listed run or by being there.
+- Each of that file's other rows is counted once as ignored. Every stop in them that no trip uses,
+  other than the depot, is listed once, and no other stop is. The count and the list come just
+  before the new plan (7).
 - No two trips, and no two stops, have names that read alike, and no empty run is left out because
   it names a stop by such a twin. Which names read alike is only tested.
-- What's printed is the report on a checked result for those files and that `--recovery`.
+- What's printed is the report on a checked result for those files and options.
 - In a plan's table of days, every trip has exactly one row, with its published stops and times.
   Each bus goes on from where it stopped, after its recovery, and each empty run takes its listed
   minutes.
+- With a depot, each bus's rows begin with a pull-out from it and end with a pull-in to it. Every
+  pull-out ends as its trip departs. Each pull takes its listed minutes, or none if the trip's stop
+  is the depot, and a visit has the depot's turning time (9). A bus with time to visit never waits
+  between trips for more than `--longest-wait`, except in the depot (10).
 - Each plan's totals are its number of buses and the sum of its listed empty runs. In its table of
-  days, the buses are numbered up to the first, and the empty rows add up to the second.
+  days, the buses are numbered up to the first, and the rows that aren't trips add up to the second.
 - The bound's table has each key trip, later trip and bridge once, with its role, stops and times,
   and has no other trip. The text above it states the rule that they obey, and the bound's number of
   buses.
@@ -102,24 +140,28 @@ are passed to the library's `format_table`, whose text is proved to be in the re
 plan's days, and nothing else, under its own heading.
 
 **Only tested:**
-- That good files are accepted, that bad ones get the right message, and that stray quotes can't
-  hide a row inside a cell.
+- That good files and options are accepted, that bad ones get the right message, and that stray
+  quotes can't hide a row inside a cell.
 - That the searches always end, with a result that passes, and that nothing panics. Their answers
   are compared with an exhaustive search and an assignment solver too.
 - That the plan shown as the old one follows the old rule, and that the Go test agrees with the rule
   that's checked.
+- That the rows show a visit only where the rule calls for one, and that `--longest-wait` leaves the
+  old plan's buses with the same trips.
 - That adding runs for unused stops changes nothing in the report but the paragraph about them (8).
 - The order of the new plan's buses and of the unused stops, the tables' headers and layout, and the
-  rest of the text around the tables, including the saving, the counts of trips and the warning
-  about missing runs.
+  rest of the text around the tables, including the saving, the counts of trips, the lines that give
+  the depot and the longest wait, and the warning about missing runs.
 
 test/city.py audits the built program's reports, on 300 small timetables and three of 22,000 trips.
+test/depot.py does so with a depot, on 300 small ones and a city of 13,000.
 
 ## Where things are
 | Path | What it does |
 |-|-|
 | dispatch/ | The old Go module: its connection test and first-available-bus assignment |
 | src/legacy.stet, legacy.go, connections.stet | Call it, in a sandbox |
+| src/transfers.stet | The ways from trip to trip, as a network for trimming and its evidence |
 | src/rematch.stet, trim.stet | Minimize the fleet, and then empty driving |
 | src/appraise.stet | Find the evidence that empty driving is the least possible |
 | src/timetable.stet, plan.stet, bound.stet, valuation.stet, schedule.stet | The rules, their checks and the proofs |

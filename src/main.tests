@@ -5,6 +5,8 @@ import ./legacy { Legacy }
 const example_trips: [u8] = embed "../example/trips.csv"
 const example_runs: [u8] = embed "../example/empty-runs.csv"
 const example_report: [u8] = embed "../example/report.txt"
+const example_depot_runs: [u8] = embed "../example/depot-runs.csv"
+const example_depot_report: [u8] = embed "../example/depot-report.txt"
 
 fn with_example(scene: fn()) {
   scenarios.run(main, autostart: false, () => {
@@ -22,6 +24,14 @@ test "the example prints both plans' totals, each bus's day and the bound" with 
   with_example(() => {
     expect run_command("trips runs --recovery 5")
       == CommandResult { stdout: example_report.utf8_lossy() }
+  })
+}
+
+test "so does the example with a depot" with scenarios {
+  with_example(() => {
+    write_file("runs", example_depot_runs)
+    expect run_command("trips runs --recovery 5 --depot Yard --longest-wait 15")
+      == CommandResult { stdout: example_depot_report.utf8_lossy() }
   })
 }
 
