@@ -1,7 +1,14 @@
 # Notes
 
 ## Open questions
-None.
+`--round-pull-outs` was asked to move every pull-out to a trip at another stop. In two cases that
+would break a rule below, so the pull-out keeps its unrounded time. The report doesn't mark it.
+- **What if the round time comes before a visiting bus is back and has turned?** A bus that's back
+  at 08:12 for a pull-out at 08:14 can't leave at 08:10 (rules 2 and 9). It leaves at 08:14, since
+  08:12 would be no rounder, and would only leave it standing at the stop.
+- **May rounding leave a bus standing for more than `--longest-wait`?** Rule 10 is taken to say no.
+  That goes for the day's first pull-out too, since that bus could have waited in the depot. This
+  can't arise if the longest wait is at least MINUTES less 1.
 
 ## Rules that must always hold
 1. Every trip is run exactly once, at its published time.
@@ -18,13 +25,15 @@ None.
    the totals.
 10. `--longest-wait` never changes the fleet, and a bus with time to visit the depot never waits
     longer than that at a stop.
+11. Rounding pull-outs never changes which trips share a bus, any plan's totals, or the bound.
+12. Rounding never makes a pull-out later, and moves it by less than `--round-pull-outs`.
 
 ## Other rules
 - The old plan takes trips in order of departure, and in the file's order if they leave together.
   Each goes to the lowest-numbered bus that can reach it, or else to a new bus.
 - A bus that is ready in the very minute of a departure can run it.
 - The new plan's buses are numbered in the order that they start work, which with a depot is when
-  they first leave it. Ties go by the file's order of their first trips.
+  they first leave it, by the times shown. Ties go by the file's order of their first trips.
 - Columns are found by their names. Others are ignored, but no two may share a name. Any number may
   have no name.
 - Spaces around a value or a column's name are dropped, but case matters in the names of columns,
@@ -49,9 +58,9 @@ None.
 - The depot is named like any stop: spaces around its name are dropped, and it's refused if it's
   blank, or reads like another stop's name in either file. It may be given only once. Trips may use
   it, and it counts as a used stop even if none does.
-- A pull-out ends as its trip departs, and a pull-in starts after its trip's recovery. Each takes
-  its listed minutes, with no turning time. If the trip's stop is the depot, the row is still shown,
-  takes no minutes and needs no listed run.
+- A pull-out ends as its trip departs, unless it's rounded, and a pull-in starts after its trip's
+  recovery. Each takes its listed minutes, with no turning time. If the trip's stop is the depot,
+  the row is still shown, takes no minutes and needs no listed run.
 - The input is refused unless a run is listed from the depot to every stop where a trip starts, and
   back from every stop where one ends. The message counts the missing runs and names one.
 - A visit is a pull-in, the depot's turning time as an `empty` row if it's above 0, and a pull-out.
@@ -61,6 +70,12 @@ None.
   wait after its recovery and the direct run would be more than `--longest-wait`. A bus with no time
   to visit waits, however long.
 - `--longest-wait` has the range of `--recovery`, and is refused without `--depot`.
+- `--round-pull-outs` moves each pull-out's row earlier, in both plans, to start at a multiple of
+  its minutes from 00:00. The bus then stands at the stop, which has no row and isn't empty driving.
+  A pull-out stays where it was if its trip starts at the depot, or as the open questions say.
+- `--round-pull-outs` is from 1 to 60, and is refused without `--depot`. If it, `--recovery` or
+  `--longest-wait` is repeated, the last value counts.
 - Every plan's empty minutes include its pull-outs, pull-ins and turning.
-- The depot, and then any longest wait, are given directly under the report's first line.
+- The depot, any longest wait and then any rounding are given directly under the report's first
+  line.
 - A time before the service day is shown like -00:10, and hours may pass 99.
