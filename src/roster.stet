@@ -214,8 +214,8 @@ fn lines_between(table: Timetable, bus: Size, first: Size, second: Size) -> List
 
 fn visit(table: Timetable, bus: Size, first: Size, depot: Stop, second: Size) -> List<Line> {
   inward = pull_in(table, bus, first, depot)
-  outward = pull_out(table, bus, depot, second)
   minutes = table.turning_minutes(depot)
+  outward = pull_out(table, bus, depot, second, ready: inward.span.end + minutes)
   if minutes == 0 { return [inward, outward] }
 
   start = inward.span.end
@@ -223,9 +223,9 @@ fn visit(table: Timetable, bus: Size, first: Size, depot: Stop, second: Size) ->
   [inward, Line { bus, work: :turn, span }, outward]
 }
 
-fn pull_out(table: Timetable, bus: Size, depot: Stop, trip: Size) -> Line {
-  end = table.trips[trip].departs
-  start = end - table.pull_out_minutes(trip)
+fn pull_out(table: Timetable, bus: Size, depot: Stop, trip: Size, ready: Int? = none) -> Line {
+  start = table.pull_out_start(trip, ready)
+  end = start + table.pull_out_minutes(trip)
   Line { bus, work: :pull_out, span: Span { start, from: depot, end, to: table.trips[trip].from } }
 }
 

@@ -1,7 +1,7 @@
 // Timetables that the tests share.
 import random
 import ./input
-import ./timetable { Depot, Minutes, Stop, Timetable, Trip }
+import ./timetable { Depot, Minutes, Rounding, Stop, Timetable, Trip }
 
 // Reads the rows of the two files, without their headers.
 pub fn written(trips: [Str], empty_runs: [Str], recovery: Minutes) -> Timetable {
@@ -76,6 +76,12 @@ pub fn with_depot(take table: Timetable, seed: u64, longest_wait: Minutes? = non
   }
 
   table.depot = Depot { stop: depot, longest_wait }
+  table
+}
+
+pub fn with_rounding(take table: Timetable, rounding: Rounding) -> Timetable {
+  edit depot = table.depot else panic("rounding needs a depot")
+  depot.rounding = rounding
   table
 }
 

@@ -1,5 +1,6 @@
 import ./model
 import ./samples
+import ./timetable { Rounding }
 
 test "the new plan is the best that trying everything finds" (seed: u64) {
   table = samples.each_kind(seed, Size(seed % 9))
@@ -60,4 +61,20 @@ test "a longest wait changes no fleet, nor the old plan's trips" (seed: u64, lon
   free = Schedule.make(samples.with_depot(table, seed))
   limited = Schedule.make(samples.with_depot(table, seed, Int(longest_wait) % 32))
   expect limited.trimmed.fleet() == free.trimmed.fleet() and limited.old_plan == free.old_plan
+}
+
+test "rounding changes no bus's trips, no totals and no bound" (seed: u64, rounding: Rounding) {
+  table = samples.with_depot(samples.drawn(seed, 40), seed, each(none, 5))
+  plain = Schedule.make(table)
+  rounded = Schedule.make(samples.with_rounding(table, rounding))
+  expect rounded.old_plan == plain.old_plan and rounded.bound == plain.bound
+
+  for (before, after) in [
+    (plain.old_plan, rounded.old_plan),
+    (plain.rematched, rounded.rematched),
+    (plain.trimmed, rounded.trimmed),
+  ] {
+    expect after.days.sorted() == before.days.sorted()
+    expect after.empty_minutes(rounded.table) == before.empty_minutes(table)
+  }
 }

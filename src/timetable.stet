@@ -12,8 +12,11 @@ pub type Stop = Size
 pub data Trip { id: Text, from: Stop, departs: Time, to: Stop, arrives: Time }
   where departs < arrives
 
+// Buses leave the depot at multiples of this many minutes, where they can.
+pub type Rounding = Int where 1 <= it <= 60
+
 // With no `longest_wait`, a bus may wait at a stop for any time.
-pub data Depot { stop: Stop, longest_wait: Minutes? = none }
+pub data Depot { stop: Stop, longest_wait: Minutes? = none, rounding: Rounding? = none }
 
 // Other modules refer to a trip by its index in `trips`.
 pub data Timetable {
@@ -83,6 +86,7 @@ pub fn Timetable.visit_between(self, first: Trip, second: Trip) -> Minutes? {
 }
 
 pub fn Timetable.longest_wait(self) -> Minutes? { (try @depot).longest_wait }
+pub fn Timetable.rounding(self) -> Rounding? { (try @depot).rounding }
 
 // For two trips that are known to connect.
 pub fn Timetable.empty_minutes_between(self, first: Size, second: Size) -> Minutes {
@@ -97,8 +101,22 @@ pub fn Timetable.pull_out_minutes(self, trip: Size) -> Minutes {
   @pull_minutes(depot.stop, @trips[trip].from) else panic("the depot's runs are listed")
 }
 
-pub fn Timetable.pull_out_start(self, trip: Size) -> Int {
+// Connections are planned by this time, so rounding has no say in them.
+pub fn Timetable.latest_pull_out(self, trip: Size) -> Int {
   @trips[trip].departs - @pull_out_minutes(trip)
+}
+
+// When a bus leaves the depot for a trip. On a visit, it's `ready` once it's back and has turned.
+// The time isn't rounded if the bus would have to leave before that, or stand too long at the stop.
+pub fn Timetable.pull_out_start(self, trip: Size, ready: Int? = none) -> Int {
+  latest = @latest_pull_out(trip)
+  rounding = @rounding() else return latest
+  if @depot?.stop == @trips[trip].from { return latest }
+
+  rounded = latest - latest.floor_mod(rounding)
+  is_too_soon = ready is some(earliest) and rounded < earliest
+  waits_too_long = @longest_wait() is some(longest) and latest - rounded > longest
+  if is_too_soon or waits_too_long { latest } else { rounded }
 }
 
 pub fn Timetable.pull_in_minutes(self, trip: Size) -> Minutes {

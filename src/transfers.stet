@@ -94,7 +94,7 @@ fn Transfers.place_for(edit self, stretch: [Size], edit stretches: Stretches) ->
 // The depot has a place for each time that a pull-out can start, and a bus waits from one to the
 // next. So there's a visit between trips that a bus runs directly too, but it's never the cheaper.
 fn Transfers.add_visits(edit self, table: Timetable, depot: Depot) {
-  leaving = List.filled_by(table.trips.size, trip => table.pull_out_start(trip))
+  leaving = List.filled_by(table.trips.size, trip => table.latest_pull_out(trip))
   times = Set.of(leaving).keys().sorted()
   first_place = @onward.size
   @onward.grow_by(times.size, [])
