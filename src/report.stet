@@ -90,9 +90,10 @@ fn comparison(schedule: Schedule) -> Text {
 // Its lines go directly under the report's first. The name is shown as the tables show it.
 fn depot_heading(table: Timetable) -> Text {
   depot = table.depot else return ""
-  heading = unicode.format_table([["Depot: {table.stops[depot.stop]}"]], [])
-  longest_wait = depot.longest_wait else return heading
-  "{heading}Longest wait: {count_minutes(longest_wait)}\n"
+  var heading = unicode.format_table([["Depot: {table.stops[depot.stop]}"]], [])
+  if depot.longest_wait is some(wait) { heading.add("Longest wait: {count_minutes(wait)}\n") }
+  if depot.rounding is some(step) { heading.add("Pull-out rounding: {count_minutes(step)}\n") }
+  heading
 }
 
 fn totals_row(name: Str, table: Timetable, plan: Plan) -> List<Text> {
