@@ -13,7 +13,9 @@ from collections import namedtuple
 
 # trips is {id: (departs, from, arrives, to)} in the file's order.
 # runs is {(from, to): minutes}, also in the file's order.
-Timetable = namedtuple("Timetable", "trips runs recovery depot longest_wait", defaults=[None, None])
+Timetable = namedtuple(
+    "Timetable", "trips runs recovery depot longest_wait rounding", defaults=[None, None, None]
+)
 
 
 def clock(minutes):
@@ -83,7 +85,7 @@ def with_unused_stops(table, count, seed):
 
 
 def plan(table):
-    trips, runs, recovery, depot, longest_wait = table
+    trips, runs, recovery, depot, longest_wait, rounding = table
     with open("trips.csv", "w") as file:
         file.write("trip,from,departs,to,arrives\n")
         for name, (departs, start, arrives, end) in trips.items():
@@ -97,6 +99,8 @@ def plan(table):
         arguments += ["--depot", depot]
     if longest_wait is not None:
         arguments += ["--longest-wait", str(longest_wait)]
+    if rounding:
+        arguments += ["--round-pull-outs", str(rounding)]
     return subprocess.check_output([os.environ["PROGRAM"], *arguments], text=True)
 
 
@@ -126,9 +130,15 @@ def can_reach(table, here, ready, there, departs):
     return ways(table, here, ready, there, departs) != [None, None]
 
 
-def pull_out(table, there, departs):
-    leaves = departs - pull_minutes(table.runs, table.depot, there)
-    return ("pull-out", leaves, table.depot, departs, there)
+def pull_out(table, there, departs, ready=float("-inf")):
+    minutes = pull_minutes(table.runs, table.depot, there)
+    leaves = departs - minutes
+    if table.rounding and there != table.depot:
+        mark = leaves // table.rounding * table.rounding
+        stands = departs - (mark + minutes)
+        if mark >= ready and (table.longest_wait is None or stands <= table.longest_wait):
+            leaves = mark
+    return ("pull-out", leaves, table.depot, leaves + minutes, there)
 
 
 def pull_in(table, here, ready):
@@ -147,7 +157,7 @@ def moves_between(table, here, ready, there, departs):
         inward, depot = pull_in(table, here, ready), table.depot
         back, turning = inward[3], table.runs.get((depot, depot), 0)
         turn = [("empty", back, depot, back + turning, depot)] if turning else []
-        return [inward, *turn, pull_out(table, there, departs)]
+        return [inward, *turn, pull_out(table, there, departs, ready=back + turning)]
     return [("empty", ready, here, ready + direct, there)] if here != there or direct else []
 
 
@@ -236,7 +246,7 @@ def audit_bound(section, table):
 
 def audit_summary(summary, table, old, new):
     """Checks the sentences around the totals."""
-    trips, runs, recovery, depot, longest_wait = table
+    trips, runs, recovery, depot, longest_wait, rounding = table
     saved, extra = old[0] - new[0], new[1] - old[1]
     fleet = f"saves {counted(saved, 'bus', 'buses')}" if saved else "needs as many buses"
     driving = f"{counted(abs(extra), 'minute', 'minutes')} {'more' if extra > 0 else 'less'}"
@@ -247,6 +257,8 @@ def audit_summary(summary, table, old, new):
         heading += f"Depot: {depot}\n"
     if longest_wait is not None:
         heading += f"Longest wait: {counted(longest_wait, 'minute', 'minutes')}\n"
+    if rounding:
+        heading += f"Pull-out rounding: {counted(rounding, 'minute', 'minutes')}\n"
     assert summary.startswith(f"{heading}\nPlan ")
 
     starts, ends = ({trip[column] for trip in trips.values()} for column in (1, 3))

@@ -48,6 +48,7 @@ def audit_far_depot(bus_count):
     assert re.search(rf"^New.* {bus_count} +{total}$", report, re.M)
 
 
-expect_depot_rows("".join(audit_village(with_depot(make_village(n), n), n) for n in range(300)))
-audit_far_depot(35_000)
-audit_city(with_yard(make_city(129, longest_empty_run=1000), 13_000, longest_wait=45))
+if __name__ == "__main__":
+    expect_depot_rows("".join(audit_village(with_depot(make_village(n), n), n) for n in range(300)))
+    audit_far_depot(35_000)
+    audit_city(with_yard(make_city(129, longest_empty_run=1000), 13_000, longest_wait=45))
