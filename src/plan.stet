@@ -79,6 +79,33 @@ pub spec fn empty_driving(table: Timetable, days: [List<Size>]) -> Int {
   days.sum(day => empty_driving_in(table, day))
 }
 
+pub spec fn differ_only_in_rounding(one: Timetable, other: Timetable) -> Bool {
+  identical(one.trips, other.trips)
+    and identical(one.empty_runs, other.empty_runs)
+    and one.recovery == other.recovery
+    and one.depot?.stop == other.depot?.stop
+    and one.longest_wait() == other.longest_wait()
+}
+
+// Standing at a stop after a rounded pull-out isn't empty driving, in any plan.
+pub proof fn rounding_keeps_empty_driving(one: Timetable, other: Timetable, days: [List<Size>]) {
+  require differ_only_in_rounding(one, other)
+  claim empty_driving(one, days) == empty_driving(other, days)
+
+  prove every day in days { empty_driving_in(one, day) == empty_driving_in(other, day) } by {
+    rounding_keeps_driving_until(one, other, day)
+  }
+}
+
+proof fn rounding_keeps_driving_until(one: Timetable, other: Timetable, trips: [Size]) {
+  require differ_only_in_rounding(one, other)
+  claim empty_driving_until(one, trips) == empty_driving_until(other, trips)
+
+  if trips.size > 1 {
+    rounding_keeps_driving_until(one, other, trips[..trips.size - 1])
+  }
+}
+
 pub fn Plan.passes_check(self, table: Timetable) -> Bool {
   claim result == is_workable(table, self)
 

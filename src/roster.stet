@@ -62,9 +62,32 @@ spec fn overstays(
     and can_visit(table, from, ready, to, departs)
 }
 
+// A pull-out ends as its trip departs, unless it starts at a round time and goes to another stop.
+// The bus then stands there for less than the rounding, and no more than the longest wait.
+spec fn meets_trip(table: Timetable, pull: Span, departs: Int) -> Bool {
+  standing = departs - pull.end
+  if standing == 0 { return true }
+  rounding = table.rounding() else return false
+  pull.start.floor_mod(rounding) == 0
+    and pull.from != pull.to
+    and 0 < standing < rounding
+    and not (table.longest_wait() is some(longest) and standing > longest)
+}
+
+// Whether a pull-out to another stop could have started at the round time before it, with no
+// overlong wait at the stop. On a visit, the bus can't leave until it's `ready`.
+spec fn misses_round_time(table: Timetable, pull: Span, ready: Int?) -> Bool {
+  rounding = table.rounding() else return false
+  past = pull.start.floor_mod(rounding)
+  past > 0
+    and pull.from != pull.to
+    and not (ready is some(earliest) and pull.start - past < earliest)
+    and not (table.longest_wait() is some(longest) and past > longest)
+}
+
 // A bus goes on from where it stopped. After a trip it recovers, and between two it turns round if
-// that takes time. A pull-out ends as its trip departs, so a bus only waits in the depot, or
-// between two trips that it runs directly.
+// that takes time. It only waits in the depot, after a rounded pull-out, or between two trips that
+// it runs directly.
 pub spec fn leads_to(table: Timetable, last: Line, next: Line) -> Bool {
   (stop, end, start) = (last.span.to, last.span.end, next.span.start)
   turning = table.empty_runs.get((stop, stop)) else 0
@@ -76,15 +99,17 @@ pub spec fn leads_to(table: Timetable, last: Line, next: Line) -> Bool {
     (:empty, :trip(_)) =>
       end <= start and not overstays(table, last.span.from, last.span.start, stop, end, start)
     (:pull_in, :turn) => end == start and turning > 0
-    (:pull_in, :pull_out) => end <= start and turning == 0
-    (:turn, :pull_out) => end <= start
-    (:pull_out, :trip(_)) => end == start
+    (:pull_in, :pull_out) =>
+      end <= start and turning == 0 and not misses_round_time(table, next.span, end)
+    (:turn, :pull_out) => end <= start and not misses_round_time(table, next.span, end)
+    (:pull_out, :trip(_)) => meets_trip(table, last.span, start)
     else => false
   }
 }
 
 pub spec fn can_start_day(table: Timetable, line: Line) -> Bool {
-  if table.depot is none { line.work is :trip(_) } else { line.work is :pull_out }
+  if table.depot is none { return line.work is :trip(_) }
+  line.work is :pull_out and not misses_round_time(table, line.span, none)
 }
 
 pub spec fn can_end_day(table: Timetable, line: Line) -> Bool {

@@ -4,7 +4,9 @@ import ./appraise
 import ./bound { Bound, is_sound, no_plan_beats }
 import ./connections { Connections }
 import ./legacy { Legacy, Service }
-import ./plan { Plan, empty_driving, is_workable }
+import ./plan {
+  Plan, differ_only_in_rounding, empty_driving, is_workable, rounding_keeps_empty_driving,
+}
 import ./rematch { Rematched }
 import ./timetable { Timetable }
 import ./transfers { Transfers }
@@ -65,6 +67,20 @@ pub proof fn longest_wait_keeps_the_fleet(one: Schedule, other: Schedule) {
 
   fleet_is_smallest(one, other.trimmed)
   fleet_is_smallest(other, one.trimmed)
+}
+
+// Rounding pull-outs costs no bus and no empty minute.
+pub proof fn rounding_keeps_the_totals(one: Schedule, other: Schedule) {
+  require differ_only_in_rounding(one.table, other.table)
+  claim one.trimmed.days.size == other.trimmed.days.size
+  claim empty_driving(one.table, one.trimmed.days) == empty_driving(other.table, other.trimmed.days)
+
+  fleet_is_smallest(one, other.trimmed)
+  fleet_is_smallest(other, one.trimmed)
+  rounding_keeps_empty_driving(one.table, other.table, one.trimmed.days)
+  rounding_keeps_empty_driving(one.table, other.table, other.trimmed.days)
+  empty_driving_is_least(one, other.trimmed)
+  empty_driving_is_least(other, one.trimmed)
 }
 
 // Only a bug, here or in the Go code, can cause this.
