@@ -25,6 +25,7 @@ That prints [example/report.txt](example/report.txt), which begins:
   drives empty by a single listed run, or by way of a depot. It can stay at its stop without one.
 - `--recovery` is how many minutes a bus pauses after each trip, before any empty run.
 - `--depot` and `--longest-wait` run the buses from [a depot](#a-depot).
+- `--round-pull-outs` sends them out of it at [round times](#round-times).
 - `--old-days` prints each bus's day in the old plan too.
 
 One file of empty runs can serve many timetables, so a row is ignored if no trip uses one of its
@@ -70,6 +71,29 @@ That prints [example/depot-report.txt](example/depot-report.txt), in which the s
 
 With a longest wait of 45, a made-up city of 13,000 trips and 130 stops takes 15 to 30 seconds.
 
+## Round times
+`--round-pull-outs MINUTES` starts each pull-out earlier, at the nearest multiple of MINUTES from
+00:00. It takes a whole number from 1 to 60, and needs `--depot`. Adding `--round-pull-outs 15` to
+the command above puts `Pull-out rounding: 15 minutes` in the heading, and makes that day:
+
+    2  pull-out  05:45  Yard     05:55  Airport
+    2  trip 201  06:00  Airport  06:30  Harbor
+    2  trip 202  06:45  Harbor   07:20  Airport
+    2  trip 103  07:35  Airport  08:05  Market
+    2  pull-in   08:10  Market   08:14  Yard
+    2  pull-out  08:15  Yard     08:25  Airport
+    2  trip 302  08:35  Airport  09:05  Harbor
+    2  pull-in   09:10  Harbor   09:25  Yard
+
+The bus stands at the stop until its trip departs, which isn't empty driving. Only pull-outs move,
+in the old plan's days too, so each bus's trips, the totals and the bound stay the same. The new
+plan's buses are numbered by the times shown.
+
+**A pull-out keeps its unrounded time,** with no mark in the report, if:
+- its trip starts at the depot itself,
+- it follows a visit, and the bus wouldn't be back and turned by the round time, or
+- rounding would leave the bus standing at the stop for more than `--longest-wait`.
+
 ## Limits
 - 00:05 is the start of the service day, and 24:05 is after midnight. No option changes that.
 - Lookalike letters from different alphabets, such as a Latin A and a Cyrillic one, make different
@@ -110,12 +134,14 @@ of depots, so it's given a visit as a single run.
   adds empty driving. With a depot, that counts each day's pull-out and pull-in, and every plan
   chooses between going directly and visiting by the same rule.
 - Two results that differ only in `--longest-wait` have new plans with the same fleet (10).
+- Two that differ only in `--round-pull-outs` have new plans with the same fleet and the same empty
+  minutes (11).
 
 **Proved** of the way from the files to the report, whenever one is printed for at least one trip:
 - The trips are the rows of the trips file, with the names, stops and times that they give. The
   empty runs are just those that the other file lists between those stops and any depot.
-- The depot and the longest wait are those that were asked for, and every trip can be reached from
-  the depot, and left for it, by a listed run or by being there.
+- The depot, the longest wait and the rounding are those that were asked for, and every trip can be
+  reached from the depot, and left for it, by a listed run or by being there.
 - Each of that file's other rows is counted once as ignored. Every stop in them that no trip uses,
   other than the depot, is listed once, and no other stop is. The count and the list come just
   before the new plan (7).
@@ -125,10 +151,13 @@ of depots, so it's given a visit as a single run.
 - In a plan's table of days, every trip has exactly one row, with its published stops and times.
   Each bus goes on from where it stopped, after its recovery, and each empty run takes its listed
   minutes.
-- With a depot, each bus's rows begin with a pull-out from it and end with a pull-in to it. Every
-  pull-out ends as its trip departs. Each pull takes its listed minutes, or none if the trip's stop
-  is the depot, and a visit has the depot's turning time (9). A bus with time to visit never waits
-  between trips for more than `--longest-wait`, except in the depot (10).
+- With a depot, each bus's rows begin with a pull-out from it and end with a pull-in to it. Each
+  pull takes its listed minutes, or none if the trip's stop is the depot, and a visit has the
+  depot's turning time (9). A bus with time to visit never waits between trips for more than
+  `--longest-wait`, except in the depot, and nor does any bus after a pull-out (10).
+- With `--round-pull-outs`, a pull-out starts at a round time, except in the three cases
+  [above](#round-times). It never ends after its trip departs, nor as much as MINUTES before (12).
+  In those cases, and without the option, it ends as its trip departs.
 - Each plan's totals are its number of buses and the sum of its listed empty runs. In its table of
   days, the buses are numbered up to the first, and the rows that aren't trips add up to the second.
 - The bound's table has each key trip, later trip and bridge once, with its role, stops and times,
@@ -148,13 +177,16 @@ plan's days, and nothing else, under its own heading.
   that's checked.
 - That the rows show a visit only where the rule calls for one, and that `--longest-wait` leaves the
   old plan's buses with the same trips.
+- That rounding leaves the same trips sharing a bus in every plan, and doesn't change the bound's
+  roles or the old and rematched plans' totals (11).
 - That adding runs for unused stops changes nothing in the report but the paragraph about them (8).
 - The order of the new plan's buses and of the unused stops, the tables' headers and layout, and the
   rest of the text around the tables, including the saving, the counts of trips, the lines that give
-  the depot and the longest wait, and the warning about missing runs.
+  the depot, the longest wait and the rounding, and the warning about missing runs.
 
 test/city.py audits the built program's reports, on 300 small timetables and three of 22,000 trips.
-test/depot.py does so with a depot, on 300 small ones and a city of 13,000.
+test/depot.py does so with a depot, on 300 small ones and a city of 13,000. test/rounding.py rounds
+the small ones and a city of 3,000, and compares each report with the unrounded one.
 
 ## Where things are
 | Path | What it does |
