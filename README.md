@@ -115,14 +115,18 @@ check from the printed report.
 ## What's proved, checked and tested
 The rules are numbered as in NOTES.md.
 
+**Stray quotes can hide rows from every check and proof below.** In CSV, all that's between two
+quotes is one cell, even if they were meant as ditto marks on different rows. The program refuses
+some such files, but [not all](REVIEWS.md), and then plans without the hidden trips or runs.
+
 **Checked on every run,** by checks that are proved to accept exactly what they should. If one
 fails, no plan is printed.
-- Each plan runs every trip exactly once (1). Plans have no times of their own, so none moves a trip.
-- Each connection has time for the recovery minutes and the listed empty run, or for a visit (2).
-- The bound's roles obey the rule above, and the new and rematched plans have exactly the bound's
-  number of buses.
-- The new plan's empty minutes exactly meet a floor for its fleet. src/valuation.stet explains that
-  evidence, which isn't printed.
+- Each plan runs every trip exactly once, at its published time (1).
+- Between two trips, a bus has time to recover, and then to go directly or visit the depot (2).
+- Only a later trip or a bridge can follow a key trip or a later trip. The new and rematched plans
+  have exactly the bound's number of buses.
+- The new plan's empty minutes equal a floor that no plan with as many buses can go below.
+  src/valuation.stet explains that evidence, which isn't printed.
 
 The old Go test is also asked about every connection in the new plan, on every run. It knows nothing
 of depots, so it's given a visit as a single run.
@@ -130,47 +134,43 @@ of depots, so it's given a visit as a single run.
 **Proved** of every result that passes those checks, whatever the Go code and the searches do:
 - No plan that obeys rules 1 and 2 has fewer buses than the new one (5). So the fleet is never
   larger than the old plan's (3), and trimming never adds a bus (4).
-- No such plan with the same number of buses drives empty for fewer minutes (6). So trimming never
-  adds empty driving. With a depot, that counts each day's pull-out and pull-in, and every plan
-  chooses between going directly and visiting by the same rule.
-- Two results that differ only in `--longest-wait` have new plans with the same fleet (10).
-- Two that differ only in `--round-pull-outs` have new plans with the same fleet and the same empty
-  minutes (11).
+- No such plan with the same number of buses drives empty for fewer minutes (6). With a depot, that
+  counts pull-outs and pull-ins, and compares plans that visit it by [the same rule](#a-depot).
+- `--longest-wait` never changes the new plan's number of buses (10).
+- `--round-pull-outs` never changes the new plan's number of buses, or its empty minutes (11).
 
-**Proved** of the way from the files to the report, whenever one is printed for at least one trip:
+**Proved** of every report that has at least one trip:
+- It shows a checked result for the files and options that were given.
 - The trips are the rows of the trips file, with the names, stops and times that they give. The
   empty runs are just those that the other file lists between those stops and any depot.
-- The depot, the longest wait and the rounding are those that were asked for, and every trip can be
-  reached from the depot, and left for it, by a listed run or by being there.
-- Each of that file's other rows is counted once as ignored. Every stop in them that no trip uses,
-  other than the depot, is listed once, and no other stop is. The count and the list come just
-  before the new plan (7).
-- No two trips, and no two stops, have names that read alike, and no empty run is left out because
-  it names a stop by such a twin. Which names read alike is only tested.
-- What's printed is the report on a checked result for those files and options.
+- Every other empty run is counted once as ignored. The unused stops that those runs name are listed
+  once each, and no other stop is. The count and the list come just before the new plan (7).
+- No two trips have names that read alike, and nor do two stops, in either file. Which names read
+  alike is only tested.
 - In a plan's table of days, every trip has exactly one row, with its published stops and times.
   Each bus goes on from where it stopped, after its recovery, and each empty run takes its listed
   minutes.
 - With a depot, each bus's rows begin with a pull-out from it and end with a pull-in to it. Each
-  pull takes its listed minutes, or none if the trip's stop is the depot, and a visit has the
-  depot's turning time (9). A bus with time to visit never waits between trips for more than
-  `--longest-wait`, except in the depot, and nor does any bus after a pull-out (10).
+  takes its listed minutes, or none if the trip's stop is the depot. A visit includes the depot's
+  turning time, which is the run listed from the depot to itself (9).
+- A bus with time to visit the depot never waits at a stop for more than `--longest-wait`, not
+  counting its recovery or turning. No bus waits longer than that after a pull-out (10).
 - With `--round-pull-outs`, a pull-out starts at a round time, except in the three cases
-  [above](#round-times). It never ends after its trip departs, nor as much as MINUTES before (12).
-  In those cases, and without the option, it ends as its trip departs.
-- Each plan's totals are its number of buses and the sum of its listed empty runs. In its table of
-  days, the buses are numbered up to the first, and the rows that aren't trips add up to the second.
+  [above](#round-times). Rounding only moves it earlier, and by less than MINUTES (12). A pull-out
+  that isn't rounded ends as its trip departs.
+- Each plan's totals are right, and agree with its table of days. The buses there are numbered from
+  1 with no gaps, and the rows that aren't trips add up to its empty minutes.
 - The bound's table has each key trip, later trip and bridge once, with its role, stops and times,
   and has no other trip. The text above it states the rule that they obey, and the bound's number of
   buses.
 
-These proofs begin at a file's cells, as the csv library specifies them. They end at the cells that
-are passed to the library's `format_table`, whose text is proved to be in the report, with each
-plan's days, and nothing else, under its own heading.
+These proofs begin at the cells that the csv library finds in each file. They end at the cells of
+the report's tables, which a library lays out. Each plan's heading is proved to have that plan's
+days under it, and nothing else.
 
 **Only tested:**
-- That good files and options are accepted, that bad ones get the right message, and that stray
-  quotes can't hide a row inside a cell.
+- That good files and options are accepted, and that bad ones get the right message.
+- That stray quotes can't hide a row, if every row is on one line and has all of its cells.
 - That the searches always end, with a result that passes, and that nothing panics. Their answers
   are compared with an exhaustive search and an assignment solver too.
 - That the plan shown as the old one follows the old rule, and that the Go test agrees with the rule
