@@ -61,3 +61,61 @@ Each of these was seen, but none is counted as a bug.
   CR line ends, names that resemble the report's own text or have control characters, and a full
   disk.
 - The limits on 00:05 and on lookalike letters, which the owner has settled, are as README.md says.
+
+## 2027-01-08, a second review, at 9565c6b
+
+### Bug: with many stops, `--depot` takes minutes and about 10 GB
+This takes item 3 above further. These 7,000 door-to-door trips make two files of 200 KB:
+
+    t, r = open("trips.csv", "w"), open("runs.csv", "w")
+    print("trip,from,departs,to,arrives", file=t)
+    print("from,to,minutes", file=r)
+    for i in range(7000):
+        h, m = divmod(360 + i * 7 % 900, 60)
+        print(f"T{i},A{i},{h}:{m:02},B{i},{h + 1}:{m:02}", file=t)
+        print(f"Yard,A{i},{5 + i % 23}\nB{i},Yard,{5 + i % 19}", file=r)
+
+Run that in Python, and then plan them with `--recovery 5 --depot Yard`.
+
+- **Right answer:** 750 buses and 209,896 empty minutes, in seconds. Every connection is a visit, so
+  the fleet is the most buses that are out at once, which Python counts in 0.2 s. README.md says that
+  the time depends on the trips and the empty runs, and gives 8 s for more of both.
+- **What it did:** it gave those totals after 159 s, and used 9.4 GB, counting its Go process. Adding
+  `--longest-wait 6000` doesn't help here: 182 s and 9.4 GB. Without `--depot`, it took 1.5 s and
+  20 MB.
+
+A region's ordinary routes do it too. Take 3,000 stops on a square that's 120 minutes wide, with the
+depot in the middle. Give each stop five round trips to one of its 80 nearest, for 30,000 trips. List
+the depot's runs, and others of up to 8 minutes, for 124,000 runs.
+
+| Options | Time | Memory |
+|-|-|-|
+| No depot | 52 s | 0.2 GB in its larger process |
+| `--depot Yard` | 11 minutes | 12.7 GB |
+| The same with `--longest-wait 6000`, which gave the same totals | 170 s | 5.3 GB |
+
+### For the owner to decide
+Each of these was seen, but none is counted as a bug.
+1. **Should a stop that's just a ditto mark be refused?** A spreadsheet saves one as `""""`, which is
+   good CSV, so it's read as a stop named `"`. Every ditto is then the same place, whatever it stood
+   for, and a bus connects there with no run. The report shows the `"`, and the exit code is 0.
+2. **Should a properly quoted note be refused for its commas?** NOTES.md says so. In a trips file of
+   six columns, a note of the two lines `Calls at` and `Mill, Church, School, Park, Station, Pier`
+   got "a quote isn't closed until a later row". That's untrue, and doesn't say what to change.
+3. **Should a depot run that takes days be pointed out?** Between two stops, 9999 works as "never go
+   this way". From the depot, it's planned: a bus left at -160:39, and the total includes the 9,999.
+
+### What was tried, and held
+- Timetables of other shapes: a shuttle, coaches over four days, a hub where all routes meet, one-way
+  rush hours, school runs, door-to-door trips and a region. They had 3,000 to 15,000 trips, and each
+  was planned with no depot, with one, and with a longest wait. All 21 reports passed test/city.py's
+  audit.
+- Six cities of 13,000 trips and 130 stops with sharp rush hours, and a longest wait of 45. They took
+  19 to 43 s, within the minute that was asked for.
+- Latin-1, UTF-16, byte-order marks, semicolons, rows of just commas or spaces, spaces beside quotes,
+  wide characters, odd ways to write minutes, and options that were shortened or had no value. Each
+  was read rightly or refused.
+- Running it through a link, without main.foreign, and with its standard streams closed. Pausing it
+  for 12 s changed nothing, and killing it left no Go process running. Killing the Go side printed
+  no plan, and exited with 101, which README.md doesn't list.
+- Both of the reports in example/ are what the program prints.
