@@ -1,15 +1,5 @@
 # Notes
 
-## Open questions
-`--round-pull-outs` was asked to move every pull-out to a trip at another stop. In two cases that
-would break a rule below, so the pull-out keeps its unrounded time. The report doesn't mark it.
-- **What if the round time comes before a visiting bus is back and has turned?** A bus that's back
-  at 08:12 for a pull-out at 08:14 can't leave at 08:10 (rules 2 and 9). It leaves at 08:14, since
-  08:12 would be no rounder, and would only leave it standing at the stop.
-- **May rounding leave a bus standing for more than `--longest-wait`?** Rule 10 is taken to say no.
-  That goes for the day's first pull-out too, since that bus could have waited in the depot. This
-  can't arise if the longest wait is at least MINUTES less 1.
-
 ## Rules that must always hold
 1. Every trip is run exactly once, at its published time.
 2. A bus always has time for its recovery minutes and its empty travel before its next trip.
@@ -72,7 +62,9 @@ would break a rule below, so the pull-out keeps its unrounded time. The report d
 - `--longest-wait` has the range of `--recovery`, and is refused without `--depot`.
 - `--round-pull-outs` moves each pull-out's row earlier, in both plans, to start at a multiple of
   its minutes from 00:00. The bus then stands at the stop, which has no row and isn't empty driving.
-  A pull-out stays where it was if its trip starts at the depot, or as the open questions say.
+  A pull-out keeps its unrounded time, with no mark, if its trip starts at the depot, if a visiting
+  bus wouldn't be back and turned by the round time (rules 2 and 9), or if the bus would stand for
+  more than `--longest-wait` (rule 10). That last goes for the day's first pull-out too.
 - `--round-pull-outs` is from 1 to 60, and is refused without `--depot`. If it, `--recovery` or
   `--longest-wait` is repeated, the last value counts.
 - Every plan's empty minutes include its pull-outs, pull-ins and turning.
