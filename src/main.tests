@@ -1119,3 +1119,71 @@ test "rounding to 1 minute changes only the heading" with scenarios {
       == CommandResult { stdout }
   })
 }
+
+fn line_break_in(file: Str, line: Int) -> CommandResult {
+  refusal("{file}: line {line}: a cell can't have a line break: remove it, or any stray quote")
+}
+
+const no_runs = "from,to,minutes\n"
+
+test "ditto marks beside a note of two lines don't lose a trip" with scenarios {
+  trips = """
+    trip,from,departs,to,arrives,days,note
+    a,Market,06:00,Harbor,06:30,Mon-Fri,
+    b,Market,06:10,Harbor,06:40,",
+    c,Market,06:20,Harbor,06:50,","low floor
+    ramp"
+
+    """
+
+  with_example(() => { expect run_on(trips, no_runs) == line_break_in("trips", 3) })
+}
+
+test "ditto marks around a short row don't lose a turning time" with scenarios {
+  runs = "from,to,minutes,note\nMarket,Harbor,15,\"\nHarbor,Harbor,20\nHarbor,Market,15,\"\n"
+  with_example(() => {
+    expect run_on(out_and_back, runs) == line_break_in("runs", 2)
+  })
+}
+
+test "a note of two lines is refused for its line break, whatever its commas" with scenarios {
+  note = each("low floor\nramp", "Calls at\nMill, Church, School, Park, Station, Pier")
+  trips = "trip,from,departs,to,arrives,note\na,Market,06:00,Harbor,06:30,\"{note}\"\n"
+  with_example(() => { expect run_on(trips, no_runs) == line_break_in("trips", 2) })
+}
+
+test "blank lines, and quoted commas and quotes within a line, are read" with scenarios {
+  trips = "trip,from,departs,to,arrives,note\r\n"
+    + "a,Market,06:00,\"\"\"Bell\"\"\",06:30,\"Mill, Church, School, Park, Station, Pier\"\r\n\r\n"
+    + "A,\"\"\"Bell\"\"\",06:45,Market,07:15,\"\"\"\"\r\n"
+
+  runs = "from,to,minutes\nMarket,\"\"\"Bell\"\"\",15\n\"\"\"Bell\"\"\",Market,15\nmarket,market,20"
+  stdout = """
+    2 trips, with 5 minutes of recovery after each
+
+    Plan                        Buses  Empty minutes
+    Old: first available bus        1              0
+    Rematched                       1              0
+    New: rematched and trimmed      1              0
+
+    The new plan needs as many buses, and drives empty for just as long.
+
+    The plans ignore 1 empty run. Check the spelling of each stop below, which no trip uses.
+      market
+
+    THE NEW PLAN
+    Bus  Work    Start  From    End    To
+      1  trip a  06:00  Market  06:30  "Bell"
+      1  trip A  06:45  "Bell"  07:15  Market
+
+    WHY FEWER BUSES CAN'T DO IT
+    Check that only a later trip can follow a key trip or a later trip.
+    So no bus can run two key trips. With 1 key trip, that takes at least 1 bus.
+
+    Role  Trip  Start  From    End    To
+    key   A     06:45  "Bell"  07:15  Market
+
+    """
+
+  with_example(() => { expect run_on(trips, runs) == CommandResult { stdout } })
+}
