@@ -44,6 +44,13 @@ pub spec fn sheet_of(text: [u8]) -> List<List<List<u8>>> {
   csv.table_of(csv.without_bom(text, true), ',')
 }
 
+// No cell of these rows has a line break, so none has swallowed a line of the file.
+spec fn are_single_lines(rows: [List<List<u8>>]) -> Bool {
+  every cells in rows {
+    every cell in cells { not cell.has('\n') and not cell.has('\r') }
+  }
+}
+
 // What a row has in the column with this name. Spaces around either one don't count.
 pub spec fn value_at(text: [u8], row: Int, column: [u8]) -> [u8] {
   opaque
@@ -80,6 +87,7 @@ spec fn uses_stop(trips: [Trip], stop: Int) -> Bool {
 // depot. No two trips' names read alike, nor two stops'.
 pub spec fn lists_trips(text: [u8], stops: [Text], trips: [Trip], depot: Depot?) -> Bool {
   sheet_of(text).size == 1 + trips.size
+    and are_single_lines(sheet_of(text))
     and (every at, trip in trips { lists_trip(text, at + 1, stops, trip) })
     and (every stop in 0..stops.size { uses_stop(trips, stop) or depot?.stop == stop })
     and are_distinct(trips.map(trip => trip.id))
@@ -185,9 +193,10 @@ pub spec fn has_minutes(text: [u8], row: Int, minutes: Minutes?) -> Bool {
 
 // The runs are just those that the file lists between these stops, with the minutes that it gives.
 pub spec fn lists_runs(text: [u8], stops: [Text], runs: Map<(Stop, Stop), Minutes>) -> Bool {
-  (every leg, _ in runs {
-    any row in 1..sheet_of(text).size { lists_run(text, row, stops, leg) }
-  })
+  are_single_lines(sheet_of(text))
+    and (every leg, _ in runs {
+      any row in 1..sheet_of(text).size { lists_run(text, row, stops, leg) }
+    })
     and every row in 1..sheet_of(text).size {
       every leg: (Stop, Stop) {
         if lists_run(text, row, stops, leg) { has_minutes(text, row, runs.get(leg)) }

@@ -291,6 +291,44 @@ test "wherever quotes go astray, a file is refused or all of its rows are read" 
   }
 }
 
+// Ends each row with two notes. One may be a ditto mark, have several lines or be left off.
+fn with_notes(rows: [Text], edit rng: random.Rng) -> Text {
+  notes = [",", ",", ",", ",n", ",\"a, b\"", ",\"", ",\"", ",\"a\nb\"", ",\"a\n\n,,,,,,\"", ""]
+  line_end = ["\n", "\r\n", "\n\n"][rng.below(3)]
+  var text = ""
+  for row in rows {
+    text.add(row)
+    for _ in 0..2 {
+      text.add(if rng.below(2) == 0 { "," } else { notes[rng.below(notes.size)] })
+    }
+
+    text.add(line_end)
+  }
+
+  text
+}
+
+fn lines_under_header(text: Str) -> Int { text.lines().count(line => not line.is_blank()) - 1 }
+
+test "whatever its notes, a file is refused or each of its lines is read as a row" (seed: u64) {
+  var rng = random.new(seed)
+  for _ in 0..50 {
+    trips = with_notes(
+      [trips_header.trim(), "a,X,6:00,Y,6:30", "b,X,6:00,Y,6:30", "c,X,6:00,Y,6:30"],
+      edit rng,
+    )
+
+    trip_count: Int? = some(read_trips(trips, 0).trips.size) catch _ { none }
+    expect trip_count is none or trip_count == lines_under_header(trips)
+
+    runs = with_notes(["from,to,minutes", "X,Y,5", "Y,Y,5", "Y,Z,5"], edit rng)
+    found: EmptyRuns? = some(read_empty_runs(runs, ["X", "Y"])) catch _ { none }
+    if found is some(EmptyRuns { applied, ignored }) {
+      expect applied.size + ignored.count == lines_under_header(runs)
+    }
+  }
+}
+
 test "a note, and its heading, may have commas and several lines" {
   text =
     "from,to,minutes,\"note,\nif any\"\nX,Y,5,\"By Elm, Oak, Ash, or Yew.\nNot by Fir, though.\"\n"
