@@ -17,6 +17,7 @@
     longer than that at a stop.
 11. Rounding pull-outs never changes which trips share a bus, any plan's totals, or the bound.
 12. Rounding never makes a pull-out later, and moves it by less than `--round-pull-outs`.
+13. Whenever I'm given a plan, each line of my files that isn't blank was read as a row of its own.
 
 ## Other rules
 - The old plan takes trips in order of departure, and in the file's order if they leave together.
@@ -32,8 +33,8 @@
   alike. Invisible characters, the kind or width of a space, and the way that an accent is encoded
   don't set two names apart.
 - A cell that has only spaces and invisible characters is blank, and is refused.
-- A quoted cell may have several lines. But its row is refused if every one of the row's lines has
-  enough commas to be a row, since stray quotes would lose trips that way.
+- A line break in a cell is an LF or a CR, even at the cell's end. Other separators, such as U+2028,
+  never end a row, and are allowed.
 - An empty run from a stop to itself is the time to turn round there. It applies to every direct
   connection at that stop, and counts as empty driving.
 - A pair of stops may be listed only once. A run to or from a stop that no trip uses is ignored,

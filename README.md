@@ -95,6 +95,9 @@ plan's buses are numbered by the times shown.
 - rounding would leave the bus standing at the stop for more than `--longest-wait`.
 
 ## Limits
+- Every row is on one line. A cell with a line break is refused in either file, even in the header
+  or an ignored column, since stray quotes could hide rows in it. Blank lines are skipped, and a
+  quoted cell may have commas and quotes.
 - 00:05 is the start of the service day, and 24:05 is after midnight. No option changes that.
 - Lookalike letters from different alphabets, such as a Latin A and a Cyrillic one, make different
   names. A name may mix alphabets.
@@ -114,10 +117,6 @@ check from the printed report.
 
 ## What's proved, checked and tested
 The rules are numbered as in NOTES.md.
-
-**Stray quotes can hide rows from every check and proof below.** In CSV, all that's between two
-quotes is one cell, even if they were meant as ditto marks on different rows. The program refuses
-some such files, but [not all](REVIEWS.md), and then plans without the hidden trips or runs.
 
 **Checked on every run,** by checks that are proved to accept exactly what they should. If one
 fails, no plan is printed.
@@ -141,6 +140,7 @@ of depots, so it's given a visit as a single run.
 
 **Proved** of every report that has at least one trip:
 - It shows a checked result for the files and options that were given.
+- No cell of either file has a line break, so none hides a row (13).
 - The trips are the rows of the trips file, with the names, stops and times that they give. The
   empty runs are just those that the other file lists between those stops and any depot.
 - Every other empty run is counted once as ignored. The unused stops that those runs name are listed
@@ -170,7 +170,7 @@ days under it, and nothing else.
 
 **Only tested:**
 - That good files and options are accepted, and that bad ones get the right message.
-- That stray quotes can't hide a row, if every row is on one line and has all of its cells.
+- That the csv library then finds just one row for each line that isn't blank (13).
 - That the searches always end, with a result that passes, and that nothing panics. Their answers
   are compared with an exhaustive search and an assignment solver too.
 - That the plan shown as the old one follows the old rule, and that the Go test agrees with the rule

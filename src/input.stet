@@ -6,7 +6,7 @@ import ./timetable { Depot, Minutes, Stop, Time, Timetable, Trip }
 
 pub type Problem =
   | not_csv(csv.ErrorKind)
-  | stray_quote
+  | line_break
   | no_column(Text)
   | blank(Text)
   | not_a_time(Text)
@@ -22,7 +22,7 @@ BadLine is Shown {
   fn text(self) -> LogLine {
     reason: LogLine = match @problem {
       :not_csv(kind) => "{kind.message()}"
-      :stray_quote => "a quote isn't closed until a later row"
+      :line_break => "a cell can't have a line break: remove it, or any stray quote"
       :no_column(column) => "there's no column named {column}"
       :blank(column) => "{column} is blank"
       :not_a_time(column) => "{column} isn't a time such as 06:30 or 25:10"
@@ -106,6 +106,7 @@ pub fn read_trips(text: Str, recovery: Minutes) -> Timetable {
   var rows = Rows.open(text, ["trip", "from", "departs", "to", "arrives"])
   while rows.next() {
     invariant rows.text == text and rows.number == trips.size
+    invariant are_single_lines(sheet_of(text)[..rows.number + 1])
     invariant every at, trip in trips { lists_trip(text, at + 1, stops.names, trip) }
     invariant ids.names == trips.map(trip => trip.id)
 
@@ -258,6 +259,7 @@ pub fn read_empty_runs(text: Str, stops: [Text]) -> EmptyRuns {
   spec var legs = List<(Stop, Stop)>()
   while rows.next() {
     invariant rows.text == text
+    invariant are_single_lines(sheet_of(text)[..rows.number + 1])
     invariant stops.is_prefix_of(numbers.names)
     invariant legs.size == rows.number
     invariant every leg, _ in runs { legs.has(leg) }
@@ -357,18 +359,16 @@ spec fn has_cells(row: [Text], cells: [List<u8>]) -> Bool {
 fn Rows.open(text: Str, columns: [Str]) -> Rows {
   require columns.size > 0
   claim if succeeds { result.text == text and result.number == 0 }
+  claim if succeeds { are_single_lines(sheet_of(text)[..1]) }
 
   var reader = csv.reader(text, ',')
   _ = reader.next() catch e { fail not_csv(e) }
+  if has_line_break(reader.row) { fail BadLine { line: reader.line, problem: :line_break } }
+
   names: List<Text> = reader.row.map(name => name.trim())
   named = names.filter(name => not name.is_empty())
   if Set.of(named).size < named.size {
     fail BadLine { line: reader.line, problem: :not_csv(:duplicate_column) }
-  }
-
-  // Stray quotes can widen the header, so its own width is no guide.
-  if hides_a_row(reader.row, width: columns.size) {
-    fail BadLine { line: reader.line, problem: :stray_quote }
   }
 
   for column in columns {
@@ -389,26 +389,22 @@ fn Rows.next(edit self) -> Bool {
     @number == old @number + Int(result) and not @reader.has_failed()
   }
 
+  claim if succeeds and result { are_single_lines([sheet_of(@text)[@number]]) }
   claim if succeeds and not result { sheet_of(@text).size == @number + 1 }
 
   has_row = @reader.next() catch e { fail not_csv(e) }
   if has_row {
     @number += 1
+    if has_line_break(@reader.row) { fail @refusal(:line_break) }
     if @reader.row.size != @names.size { fail @refusal(:not_csv(:wrong_cell_count)) }
-    if hides_a_row(@reader.row, width: @names.size) { fail @refusal(:stray_quote) }
   }
 
   has_row
 }
 
 // CSV makes one cell of all that's between two stray quotes, such as ditto marks, so rows would be
-// lost. That shows as a row of several lines, each of which is wide enough to be a row.
-fn hides_a_row(cells: [Text], width: Size) -> Bool {
-  if not cells.any(cell => cell.has('\n')) { return false }
-  text = cells.join(",")
-  lines = text.lines().filter(line => not line.is_blank())
-  lines.size > 1 and lines.all(line => line.count(",") + 1 >= width)
-}
+// lost. Nothing can always tell that from a long note.
+fn has_line_break(cells: [Text]) -> Bool { cells.any(cell => cell.has('\n') or cell.has('\r')) }
 
 fn not_csv(error: csv.ParseError) -> BadLine {
   // The only limit on a row's cells is the header's width.

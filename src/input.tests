@@ -21,7 +21,7 @@ test "trips are read by their columns' names, whatever else the file has" {
 // The claims only cover files that are accepted.
 test "any timetable is accepted, and reads back as it was written" (seed: u64, trip_count: u8) {
   table = samples.drawn(seed, trip_count)
-  names = table.stops.map(stop => "\"{stop}\",\né")
+  names = table.stops.map(stop => "\"{stop}\", é")
   var trips = csv.Writer.for_programs(','), runs = csv.Writer.for_programs(',')
   trips.write_row(["arrives", "to", "note", "trip", "from", "departs"])
   for trip in table.trips {
@@ -131,6 +131,7 @@ test "nor does any kind of space" {
 
 test "nor does the way that a character is encoded, or what the report's tables do to it" {
   for char in chars_with("Assigned") {
+    if char is '\n' | '\r' { continue }  // No cell may have these.
     name = "a{char}b"
     for twin in [unicode.nfd(name), unicode.format_table([[name]], [])] {
       if twin.trim() != name { expect_alike(name, twin.trim()) }
@@ -238,17 +239,17 @@ test "a bad empty run is refused with its line" {
 
 test "two ditto marks don't make a trip vanish" {
   text = "{trips_header}a,X,6:00,Y,6:30\nb,\",6:10,Y,6:40\nc,\",6:20,Y,6:50\n"
-  expect read_trips(text, 0) fails BadLine { line: 3, problem: :stray_quote }
+  expect read_trips(text, 0) fails BadLine { line: 3, problem: :line_break }
 }
 
 test "nor does a stray quote in the header" {
   text = "trip,from,departs,to,arrives,\"note\na,X\",6:00,Y,6:30,\n"
-  expect read_trips(text, 0) fails BadLine { line: 1, problem: :stray_quote }
+  expect read_trips(text, 0) fails BadLine { line: 1, problem: :line_break }
 }
 
 test "even if the line break that it swallows is at the end of a column's name" {
   text = "from,to,\"minutes\n\",Y,5\n"
-  expect read_empty_runs(text, []) fails BadLine { line: 1, problem: :stray_quote }
+  expect read_empty_runs(text, []) fails BadLine { line: 1, problem: :line_break }
 }
 
 // A file in which a few cells have a stray quote before them, after them or in their place.
@@ -329,9 +330,30 @@ test "whatever its notes, a file is refused or each of its lines is read as a ro
   }
 }
 
-test "a note, and its heading, may have commas and several lines" {
-  text =
-    "from,to,minutes,\"note,\nif any\"\nX,Y,5,\"By Elm, Oak, Ash, or Yew.\nNot by Fir, though.\"\n"
+// Quotes every cell, and puts `extra` at the end of one. A blank line follows each row.
+fn with_extra(rows: [Str], row: Int, column: Int, extra: Str) -> Text {
+  var sheet: List<List<Text>> = rows.map(line => line.split(',').map(cell => "{cell}"))
+  sheet[row][column].add(extra)
+  sheet.map(cells => "\"{cells.join("\",\"")}\"\n\n").join("")
+}
+
+test "a line break in any cell is refused, with the line where its row starts" {
+  trips = ["trip,from,departs,to,arrives,note,", "a,X,6:00,Y,6:30,,", "b,X,6:00,Y,6:30,n,n"]
+  runs = ["from,to,minutes,note,", "X,Y,5,,", "Y,Z,5,n,n"]
+  (row, extra) = (each(0..3), each("\n", "\r\n", "\r", "\nramp", "\n\n,,,,,,,"))
+  expected = BadLine { line: 1 + 2 * row, problem: :line_break }
+  for column in 0..7 {
+    expect refusal(() => { _ = read_trips(with_extra(trips, row, column, extra), 0) }) == expected
+  }
+
+  for column in 0..5 {
+    text = with_extra(runs, row, column, extra)
+    expect refusal(() => { _ = read_empty_runs(text, ["X", "Y"]) }) == expected
+  }
+}
+
+test "a note, and its heading, may have commas and quotes" {
+  text = "from,to,minutes,\"note, if any\"\nX,Y,5,\"By Elm, Oak, Ash, or \"\"Yew\"\"\"\n"
   expect read_empty_runs(text, ["X", "Y"]).applied.get((0, 1)) == 5
 }
 

@@ -66,7 +66,10 @@ test "each mistake in a row is explained" with scenarios {
       "b,Y\u{200e},7:00,X,7:30",
       "the name under from looks like an earlier one, but its characters differ",
     ),
-    ("b,\",7:00,Y,7:30\nc,\",8:00,Y,8:30", "a quote isn't closed until a later row"),
+    (
+      "b,\",7:00,Y,7:30\nc,\",8:00,Y,8:30",
+      "a cell can't have a line break: remove it, or any stray quote",
+    ),
     ("b,X,7am,Y,7:30", "\"departs\" isn't a time such as 06:30 or 25:10"),
     ("b,X,23:50,Y,0:10", "a trip has to arrive after it departs (write 00:10 at night as 24:10)"),
   )

@@ -37,8 +37,16 @@ test "the warning names a stop as the tables do" {
   expect report(["a,X,6:00,Y\u{200f},6:30"], []).contains(", such as Y to X.\n")
 }
 
+// The names are set by hand, since a file's can't have a line break.
+fn report_with_names(trip: Str, from: Str, to: Str) -> Text {
+  var table = samples.written(["a,X,6:00,Y,6:30"], [], 0)
+  table.trips[0].id = trip
+  table.stops = [from, to]
+  render(Schedule.make(table), IgnoredRuns { count: 0, stops: [] }, shows_old_days: false)
+}
+
 test "a name can't forge a line or control the terminal" {
-  text = report(["\"a\nforged\",\"X\nforged\",6:00,Y\u{1b}[2J,6:30"], [])
+  text = report_with_names("a\nforged", "X\nforged", "Y\u{1b}[2J")
   expect not text.contains("\nforged") and not text.contains("\u{1b}")
 }
 
@@ -52,19 +60,16 @@ test "an unused stop is shown as the tables would show it" {
     ("Z\u{1b}[2J", "Z\u{fffd}[2J"),
   )
 
-  expect report(["a,X,6:00,\"{name}\",6:30"], []).contains("06:30  {shown}\n")
+  expect report_with_names("a", "X", name).contains("06:30  {shown}\n")
   expect report(["a,X,6:00,X,6:30"], [], unused_stops: [name, "Y"])
     .contains("which no trip uses.\n  {shown}\n  Y\n\nTHE NEW PLAN\n")
 }
 
 // One trip starts at the depot, and the other at Y.
 fn report_with_depot(name: Str) -> Text {
-  var table = samples.written(
-    ["a,\"{name}\",6:00,X,6:30", "b,Y,7:00,X,7:30"],
-    ["X,\"{name}\",10", "\"{name}\",\"{name}\",2", "\"{name}\",Y,7"],
-    5,
-  )
-
+  var table =
+    samples.written(["a,D,6:00,X,6:30", "b,Y,7:00,X,7:30"], ["X,D,10", "D,D,2", "D,Y,7"], 5)
+  table.stops[0] = name
   table.depot = Depot { stop: 0 }
   render(Schedule.make(table), IgnoredRuns { count: 0, stops: [] }, shows_old_days: false)
 }
