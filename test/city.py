@@ -84,7 +84,7 @@ def with_unused_stops(table, count, seed):
     return table._replace(runs=dict(rows))
 
 
-def plan(table):
+def plan(table, timeout=None):
     trips, runs, recovery, depot, longest_wait, rounding = table
     with open("trips.csv", "w") as file:
         file.write("trip,from,departs,to,arrives\n")
@@ -101,7 +101,7 @@ def plan(table):
         arguments += ["--longest-wait", str(longest_wait)]
     if rounding:
         arguments += ["--round-pull-outs", str(rounding)]
-    return subprocess.check_output([os.environ["PROGRAM"], *arguments], text=True)
+    return subprocess.check_output([os.environ["PROGRAM"], *arguments], text=True, timeout=timeout)
 
 
 def cells(departs, start, arrives, end):
