@@ -45,3 +45,8 @@ test "one bad connection is enough to refuse a plan" {
   expect Legacy.accepts(service, [[0, 3], [1, 2]])
   expect not Legacy.accepts(service, [[0], [1, 2, 3]])
 }
+
+test "the old test is given no more runs than are listed" (seed: u64) {
+  table = samples.each_kind(seed, 20)
+  expect Service.of(table).empty_runs.size <= table.empty_runs.size
+}

@@ -23,6 +23,22 @@ test "the cheapest hops between two trips take the minutes that the rules give" 
   }
 }
 
+test "a bus has one hop to stay, one to visit and one for each listed run, at most" (seed: u64) {
+  table = samples.each_kind(seed, 40)
+  for first, hops in Transfers.of(table, Connections.find(table)).after_trip {
+    run_count = table.empty_runs.count((leg, _) => leg.0 == table.trips[first].to)
+    expect hops.size <= 2 + run_count
+  }
+}
+
+test "no longest wait is the same work as one that's never reached" (seed: u64) {
+  table = samples.drawn(seed, 40)
+  unlimited = samples.with_depot(table, seed)
+  limited = samples.with_depot(table, seed, longest_wait: 6000)
+  expect Transfers.of(unlimited, Connections.find(unlimited))
+    == Transfers.of(limited, Connections.find(limited))
+}
+
 test "a stretch of any size leads to its own departures, and no others" {
   trips = List<Size>.filled_by(600, trip => trip)
   var transfers = Transfers { after_trip: List.filled(600, []), onward: List.filled(600, []) }
