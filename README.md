@@ -69,7 +69,9 @@ That prints [example/depot-report.txt](example/depot-report.txt), in which the s
 - With `--longest-wait`, it also visits rather than wait longer than that at a stop, after its
   recovery and any empty run. A bus with no time to visit still waits, so the fleet doesn't change.
 
-With a longest wait of 45, a made-up city of 13,000 trips and 130 stops takes 15 to 30 seconds.
+A made-up city of 13,000 trips and 130 stops takes 15 to 40 seconds, with a longest wait of 45 or
+none. 7,000 door-to-door trips, with 14,000 stops and only the depot's runs, take about 5 seconds
+and 30 MB.
 
 ## Round times
 `--round-pull-outs MINUTES` starts each pull-out earlier, at the nearest multiple of MINUTES from
@@ -128,7 +130,7 @@ fails, no plan is printed.
   src/valuation.stet explains that evidence, which isn't printed.
 
 The old Go test is also asked about every connection in the new plan, on every run. It knows nothing
-of depots, so it's given a visit as a single run.
+of depots, so for a visit it's given the two trips with their pull-outs and pull-ins attached.
 
 **Proved** of every result that passes those checks, whatever the Go code and the searches do:
 - No plan that obeys rules 1 and 2 has fewer buses than the new one (5). So the fleet is never
@@ -187,6 +189,8 @@ days under it, and nothing else.
 test/city.py audits the built program's reports, on 300 small timetables and three of 22,000 trips.
 test/depot.py does so with a depot, on 300 small ones and a city of 13,000. test/rounding.py rounds
 the small ones and a city of 3,000, and compares each report with the unrounded one.
+test/many_stops.py gives the 7,000 door-to-door trips a minute, and audits their days. Memory is
+only measured by hand.
 
 ## Where things are
 | Path | What it does |

@@ -44,6 +44,12 @@ func (rules Rules) CanFollow(first, second Trip) bool {
 // FirstAvailable takes the trips in order of departure, and hands each to the lowest-numbered bus
 // that can run it next, or else to a new bus. It returns each bus's day, as indexes into trips.
 func (rules Rules) FirstAvailable(trips []Trip) [][]int {
+	return rules.FirstAvailableWith(trips, nil)
+}
+
+// FirstAvailableWith also lets a bus run one trip after another if hasDetour says that it can get
+// there some other way. hasDetour is given indexes into trips, and may be nil.
+func (rules Rules) FirstAvailableWith(trips []Trip, hasDetour func(first, second int) bool) [][]int {
 	order := make([]int, len(trips))
 	for index := range order {
 		order[index] = index
@@ -55,7 +61,8 @@ func (rules Rules) FirstAvailable(trips []Trip) [][]int {
 	var days [][]int
 	for _, next := range order {
 		bus := slices.IndexFunc(days, func(day []int) bool {
-			return rules.CanFollow(trips[day[len(day)-1]], trips[next])
+			last := day[len(day)-1]
+			return rules.CanFollow(trips[last], trips[next]) || hasDetour != nil && hasDetour(last, next)
 		})
 		if bus < 0 {
 			days = append(days, []int{next})

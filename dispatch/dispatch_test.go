@@ -55,6 +55,19 @@ func TestFirstAvailable(t *testing.T) {
 	}
 }
 
+func TestDetour(t *testing.T) {
+	// No leg leads from the harbor to the market, and only the second bus has a detour.
+	days := rules.FirstAvailableWith([]Trip{
+		{From: airport, Departs: 0, To: harbor, Arrives: 30},
+		{From: airport, Departs: 0, To: harbor, Arrives: 30},
+		{From: market, Departs: 50, To: airport, Arrives: 80},
+		{From: harbor, Departs: 50, To: airport, Arrives: 80},
+	}, func(first, second int) bool { return first == 1 && second == 2 })
+	if expected := [][]int{{0, 3}, {1, 2}}; !reflect.DeepEqual(days, expected) {
+		t.Errorf("got %v, expected %v", days, expected)
+	}
+}
+
 func TestNoTrips(t *testing.T) {
 	if days := rules.FirstAvailable(nil); len(days) != 0 {
 		t.Errorf("got %v", days)

@@ -13,6 +13,10 @@ test "the connections are exactly those that the spec's rule allows" (seed: u64)
       }
     }
 
+    for second in connections.pull_outs[connections.missed_pull_outs[first]..] {
+      follows[second] = true
+    }
+
     expect follows == table.trips.map(second => table.allows(trip, second))
   }
 }

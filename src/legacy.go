@@ -8,18 +8,21 @@ import (
 )
 
 func FirstAvailable(service Service) [][]Int {
-	rules, trips := convert(service)
-	return rules.FirstAvailable(trips)
+	work := convert(service)
+	if len(work.roundTrips) == 0 {
+		return work.rules.FirstAvailable(work.trips)
+	}
+	return work.rules.FirstAvailableWith(work.trips, work.canVisit)
 }
 
 func EarliestFollowers(service Service, queues [][]Int) [][]Int {
-	rules, trips := convert(service)
-	followers := make([][]Int, len(trips))
-	for index, first := range trips {
+	work := convert(service)
+	followers := make([][]Int, len(work.trips))
+	for index, first := range work.trips {
 		for _, queue := range queues {
 			// A bus that's in time for one departure is in time for the stop's later ones.
 			at := sort.Search(len(queue), func(at int) bool {
-				return rules.CanFollow(first, trips[queue[at]])
+				return work.rules.CanFollow(first, work.trips[queue[at]])
 			})
 			if at < len(queue) {
 				followers[index] = append(followers[index], queue[at])
@@ -29,11 +32,22 @@ func EarliestFollowers(service Service, queues [][]Int) [][]Int {
 	return followers
 }
 
+func MissedPullOuts(service Service, pullOuts []Int) []Int {
+	work := convert(service)
+	missed := make([]Int, len(work.trips))
+	for first := range missed {
+		missed[first] = sort.Search(len(pullOuts), func(at int) bool {
+			return work.canVisit(first, pullOuts[at])
+		})
+	}
+	return missed
+}
+
 func Accepts(service Service, days [][]Int) bool {
-	rules, trips := convert(service)
+	work := convert(service)
 	for _, day := range days {
 		for at := 1; at < len(day); at++ {
-			if !rules.CanFollow(trips[day[at-1]], trips[day[at]]) {
+			if !work.canFollow(day[at-1], day[at]) {
 				return false
 			}
 		}
@@ -41,7 +55,22 @@ func Accepts(service Service, days [][]Int) bool {
 	return true
 }
 
-func convert(service Service) (dispatch.Rules, []dispatch.Trip) {
+// A Service in the old module's types.
+type timetable struct {
+	rules             dispatch.Rules
+	trips, roundTrips []dispatch.Trip
+}
+
+func (work *timetable) canFollow(first, second int) bool {
+	return work.rules.CanFollow(work.trips[first], work.trips[second]) || work.canVisit(first, second)
+}
+
+func (work *timetable) canVisit(first, second int) bool {
+	return len(work.roundTrips) > 0 &&
+		work.rules.CanFollow(work.roundTrips[first], work.roundTrips[second])
+}
+
+func convert(service Service) *timetable {
 	rules := dispatch.Rules{
 		EmptyMinutes:    make(map[dispatch.Leg]int64, len(service.EmptyRuns)),
 		RecoveryMinutes: int64(service.Recovery),
@@ -50,9 +79,12 @@ func convert(service Service) (dispatch.Rules, []dispatch.Trip) {
 		leg := dispatch.Leg{From: dispatch.Stop(run.From), To: dispatch.Stop(run.To)}
 		rules.EmptyMinutes[leg] = int64(run.Minutes)
 	}
+	return &timetable{rules, asTrips(service.Journeys), asTrips(service.RoundTrips)}
+}
 
-	trips := make([]dispatch.Trip, len(service.Journeys))
-	for index, journey := range service.Journeys {
+func asTrips(journeys []Journey) []dispatch.Trip {
+	trips := make([]dispatch.Trip, len(journeys))
+	for index, journey := range journeys {
 		trips[index] = dispatch.Trip{
 			From:    dispatch.Stop(journey.From),
 			To:      dispatch.Stop(journey.To),
@@ -60,5 +92,5 @@ func convert(service Service) (dispatch.Rules, []dispatch.Trip) {
 			Arrives: int64(journey.Arrives),
 		}
 	}
-	return rules, trips
+	return trips
 }

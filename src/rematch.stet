@@ -17,6 +17,7 @@ type Links { next: List<Size?>, previous: List<Size?> }
 type Search {
   is_seeking: List<Bool>,   // Whether the trip needs a new follower.
   wanted_by: List<Size?>,   // The first such trip that this one could follow.
+  untried_pull_outs: Size,  // How many pull-outs are too soon for every seeker so far.
   day_start: Size? = none,  // A wanted trip that follows no other, which ends the search.
 }
 
@@ -50,6 +51,7 @@ fn Links.search(self, connections: Connections) -> Search {
   var search = Search {
     is_seeking: @next.map(follower => follower is none),
     wanted_by: List.filled(@next.size, none),
+    untried_pull_outs: connections.pull_outs.size,
   }
 
   var seekers = Deque<Size>()
@@ -58,20 +60,38 @@ fn Links.search(self, connections: Connections) -> Search {
   }
 
   while seekers.pop_front() is some(seeker) {
-    for earliest in connections.earliest[seeker] {
-      // If a departure is already wanted, so are all the later ones from its stop.
-      var candidate: Size? = earliest
-      while candidate is some(follower) and search.wanted_by[follower] is none {
-        search.wanted_by[follower] = seeker
-        displaced = @previous[follower] else return Search { ..search, day_start: follower }
-        search.is_seeking[displaced] = true
-        seekers.push_back(displaced)
-        candidate = connections.next_departure[follower]
-      }
+    for follower in search.want_followers(connections, seeker) {
+      displaced = @previous[follower] else return Search { ..search, day_start: follower }
+      search.is_seeking[displaced] = true
+      seekers.push_back(displaced)
     }
   }
 
   search
+}
+
+// Marks and returns the trips that could follow `seeker`, and weren't wanted yet.
+fn Search.want_followers(edit self, connections: Connections, seeker: Size) -> List<Size> {
+  var followers = List<Size>()
+  for earliest in connections.earliest[seeker] {
+    // If a departure is already wanted, so are all the later ones from its stop.
+    var candidate: Size? = earliest
+    while candidate is some(follower) and @wanted_by[follower] is none {
+      @wanted_by[follower] = seeker
+      followers.push(follower)
+      candidate = connections.next_departure[follower]
+    }
+  }
+
+  while @untried_pull_outs > connections.missed_pull_outs[seeker] {
+    @untried_pull_outs -= 1
+    follower = connections.pull_outs[@untried_pull_outs]
+    if @wanted_by[follower] is not none { continue }
+    @wanted_by[follower] = seeker
+    followers.push(follower)
+  }
+
+  followers
 }
 
 // Makes the swaps along the path, from `day_start` back to a trip that ended a day.

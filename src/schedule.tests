@@ -1,6 +1,6 @@
 import ./model
 import ./samples
-import ./timetable { Rounding }
+import ./timetable { Depot, Minutes, Rounding }
 
 test "the new plan is the best that trying everything finds" (seed: u64) {
   table = samples.each_kind(seed, Size(seed % 9))
@@ -49,6 +49,28 @@ test "if the Go code invents a connection, the plan is refused" {
 test "if the Go code hides only a shorter drive, the wasteful plan is refused" {
   Legacy.earliest_followers.answer_next([[2], [3], [], []])
   expect Schedule.make(samples.crossing()) fails FailedCheck {}
+}
+
+// b can only follow a by way of the depot, which takes 20 minutes.
+fn one_visit(recovery: Minutes) -> Timetable {
+  var table = samples.written(["a,X,6:00,Y,6:30", "b,X,6:55,Y,7:30"], [], recovery)
+  table.stops.push("Yard")
+  table.depot = Depot { stop: 2 }
+  table.empty_runs = Map.of_pairs([((2, 0), 10), ((1, 2), 10)])
+  table
+}
+
+test "if the Go code hides a visit, the false bound is refused" {
+  expect Schedule.make(one_visit(recovery: 5)).trimmed.days == [[0, 1]]
+  Legacy.first_available.answer_next([[0], [1]])
+  Legacy.missed_pull_outs.answer_next([2, 2])
+  expect Schedule.make(one_visit(recovery: 5)) fails FailedCheck {}
+}
+
+test "if the Go code invents a visit, the plan is refused" {
+  expect Schedule.make(one_visit(recovery: 6)).trimmed.days == [[0], [1]]
+  Legacy.missed_pull_outs.answer_next([1, 2])
+  expect Schedule.make(one_visit(recovery: 6)) fails FailedCheck {}
 }
 
 test "a plan that the old test rejects is refused" {

@@ -19,7 +19,7 @@ pub fn Transfers.of(table: Timetable, connections: Connections) -> Transfers {
     onward: List.filled(table.trips.size, List<Hop>()),
   }
 
-  if table.depot is some(depot) and depot.longest_wait is not none {
+  if table.depot is some(depot) {
     transfers.add_short_waits(table, connections)
     transfers.add_visits(table, depot)
   } else {
@@ -29,7 +29,8 @@ pub fn Transfers.of(table: Timetable, connections: Connections) -> Transfers {
   transfers
 }
 
-// A bus drives to the first departure that it can catch, and may wait there for any later one.
+// With no depot, a bus drives to the first departure that it can catch, and may wait there for
+// any later one.
 fn Transfers.add_drives(edit self, table: Timetable, connections: Connections) {
   for trip, followers in connections.earliest {
     for follower in followers {
@@ -43,8 +44,8 @@ fn Transfers.add_drives(edit self, table: Timetable, connections: Connections) {
   }
 }
 
-// With a longest wait, a bus only goes directly to a stretch of each stop's departures. It visits
-// the depot before any later one, which may take more empty minutes.
+// With a depot, a bus only goes directly to a stretch of each stop's departures. It visits before
+// any later one, if that takes fewer empty minutes or spares it too long a wait.
 fn Transfers.add_short_waits(edit self, table: Timetable, connections: Connections) {
   var position = List.filled(table.trips.size, 0), stretches = Stretches()
   for queue in connections.queues {
