@@ -1272,3 +1272,28 @@ test "trips that share no stop are chained by way of the depot" with scenarios {
     expect run_on(trips, runs, "--recovery 5 --depot Yard --old-days") == CommandResult { stdout }
   })
 }
+
+fn ditto_in(file: Str, line: Int, column: Str) -> CommandResult {
+  refusal("{file}: line {line}: under {column}, write the stop's name instead of a ditto mark")
+}
+
+test "ditto marks that a spreadsheet saved don't become a stop" with scenarios {
+  trips = "trip,from,departs,to,arrives\na,Market,06:00,Harbor,06:30\n"
+    + "b,Market,06:10,\"\"\"\",06:40\nc,Airport,06:50,Zoo,07:20\nd,\"\"\"\",07:00,Zoo,07:30\n"
+
+  with_example(() => { expect run_on(trips, no_runs) == ditto_in("trips", 3, "to") })
+}
+
+test "nor does one in the empty runs" with scenarios {
+  runs = "from,to,minutes\nHarbor,Market,15\n \u{201d} ,Harbor,20\n"
+  with_example(() => {
+    expect run_on(out_and_back, runs) == ditto_in("runs", 3, "from")
+  })
+}
+
+test "nor one that's given as the depot" with scenarios {
+  with_example(() => {
+    expect run_on(out_and_back, both_ways, "--recovery 5 --depot '\"'")
+      == refusal("for --depot, write the stop's name instead of a ditto mark")
+  })
+}
