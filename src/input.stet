@@ -71,6 +71,13 @@ pub spec fn are_distinct(names: [Text]) -> Bool {
   }
 }
 
+// A ditto mark stands for a different stop in each row, so it can't be the name of one.
+pub spec fn has_no_ditto(stops: [Text]) -> Bool {
+  every stop in stops {
+    stop != "\"" and stop != "\u{201c}" and stop != "\u{201d}" and stop != "\u{3003}"
+  }
+}
+
 pub spec fn lists_trip(text: [u8], row: Int, stops: [Text], trip: Trip) -> Bool {
   trip.id == value_at(text, row, "trip")
     and names_stop(stops, trip.from, value_at(text, row, "from"))
@@ -92,6 +99,7 @@ pub spec fn lists_trips(text: [u8], stops: [Text], trips: [Trip], depot: Depot?)
     and (every stop in 0..stops.size { uses_stop(trips, stop) or depot?.stop == stop })
     and are_distinct(trips.map(trip => trip.id))
     and are_distinct(stops)
+    and has_no_ditto(stops)
 }
 
 // Returns a timetable that has no empty runs or depot yet.
@@ -152,6 +160,8 @@ pub fn depot_stop(name: Str, edit stops: List<Text>) -> Stop {
   claim if succeeds {
     stops == old stops or (stops == old stops + [name.trim()] and result == (old stops).size)
   }
+
+  claim if succeeds and has_no_ditto(old stops) { has_no_ditto(stops) }
 
   if looks_blank(name) { fail BadDepot.blank }
   var numbers = Numbering.of(stops)
@@ -233,6 +243,7 @@ pub spec fn lists_ignored(text: [u8], stops: [Text], ignored: IgnoredRuns) -> Bo
   ignored.count == range_list(1, end).count(row => not stays_within(text, row, stops))
     and (every row in 1..end { stays_within(text, row, stops + ignored.stops) })
     and are_distinct(stops + ignored.stops)
+    and has_no_ditto(ignored.stops)
     and every name in ignored.stops {
       any row in 1..end {
         name == value_at(text, row, "from") or name == value_at(text, row, "to")

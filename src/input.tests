@@ -151,6 +151,45 @@ test "a name may have hidden characters if it always has them, and a trip may ha
   expect table.stops == ["X", "Y\u{200e}"] and table.trips.size == 2
 }
 
+fn quoted(cell: Str) -> Text { "\"{cell.replace("\"", "\"\"")}\"" }
+
+// Whether `name` is accepted in each place where a stop is named.
+fn accepted_as_stop(name: Str) -> List<Bool> {
+  cell = quoted(name)
+  var stops: List<Text> = ["X"]
+  depot: Stop? = some(depot_stop(name, edit stops)) catch _ { none }
+  [
+    refusal(() => { _ = read_trips("{trips_header}a,{cell},6:00,X,6:30", 0) }) is none,
+    refusal(() => { _ = read_trips("{trips_header}a,X,6:00,{cell},6:30", 0) }) is none,
+    refusal(() => { _ = read_empty_runs("from,to,minutes\n{cell},X,5", ["X"]) }) is none,
+    refusal(() => { _ = read_empty_runs("from,to,minutes\nZ,{cell},5", ["X"]) }) is none,
+    depot is not none,
+  ]
+}
+
+const ditto_marks = ["\"", "\u{201c}", "\u{201d}", "\u{3003}"]
+
+test "no ditto mark is a stop, wherever it is and whatever space is around it" {
+  space = each("", " ", " \t", "\u{a0}", "\u{3000}", "\u{200e} ")
+  for mark in ditto_marks {
+    for name in ["{space}{mark}", "{mark}{space}", "{space}{mark}{space}"] {
+      expect not accepted_as_stop(name).has(true)
+    }
+  }
+}
+
+test "other names may have quotes, and other columns may have dittos" {
+  for mark in ditto_marks {
+    for name in ["{mark}{mark}", "{mark} {mark}", "{mark}Bell{mark}", "12{mark}", "'", "''"] {
+      expect not accepted_as_stop(name).has(false)
+    }
+
+    cell = quoted(mark)
+    table = read_trips("{cell},{trips_header}{cell},{cell},X,6:00,Y,6:30", 0)
+    expect table.trips.map(trip => trip.id) == [mark]
+  }
+}
+
 test "a file needs its header, but no rows" {
   expect read_trips(trips_header, 0).trips.is_empty()
   expect read_trips("", 0) fails BadLine { line: 1, problem: :no_column("trip") }
