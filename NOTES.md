@@ -33,6 +33,7 @@
   alike. Invisible characters, the kind or width of a space, and the way that an accent is encoded
   don't set two names apart.
 - A cell that has only spaces and invisible characters is blank, and is refused.
+- A ditto mark is still refused as a stop with any kind of space or invisible character around it.
 - A line break in a cell is an LF or a CR, even at the cell's end. Other separators, such as U+2028,
   never end a row, and are allowed.
 - An empty run from a stop to itself is the time to turn round there. It applies to every direct

@@ -100,6 +100,8 @@ plan's buses are numbered by the times shown.
 - Every row is on one line. A cell with a line break is refused in either file, even in the header
   or an ignored column, since stray quotes could hide rows in it. Blank lines are skipped, and a
   quoted cell may have commas and quotes.
+- A stop can't be just a ditto mark, in either file or as the depot. That's one of `"`, `“`, `”` or
+  `〃`, without the spaces around it. Other names may have quotes, and other columns may have dittos.
 - 00:05 is the start of the service day, and 24:05 is after midnight. No option changes that.
 - Lookalike letters from different alphabets, such as a Latin A and a Cyrillic one, make different
   names. A name may mix alphabets.
@@ -149,6 +151,8 @@ of depots, so for a visit it's given the two trips with their pull-outs and pull
   once each, and no other stop is. The count and the list come just before the new plan (7).
 - No two trips have names that read alike, and nor do two stops, in either file. Which names read
   alike is only tested.
+- No stop is named by a bare ditto mark, in either file or as the depot. That one with unusual
+  spaces around it is refused too is only tested.
 - In a plan's table of days, every trip has exactly one row, with its published stops and times.
   Each bus goes on from where it stopped, after its recovery, and each empty run takes its listed
   minutes.

@@ -14,6 +14,7 @@ pub type Problem =
   | takes_no_time
   | repeated_trip(Text)
   | lookalike(Text)
+  | ditto(Text)
   | repeated_run
 
 pub data BadLine { line: Size, problem: Problem }
@@ -31,6 +32,7 @@ BadLine is Shown {
       :repeated_trip(id) => "trip {id} is listed twice"
       :lookalike(column) =>
         "the name under {column} looks like an earlier one, but its characters differ"
+      :ditto(column) => "under {column}, write the stop's name instead of a ditto mark"
       :repeated_run => "this pair of stops is listed twice"
     }
 
@@ -126,8 +128,8 @@ pub fn read_trips(text: Str, recovery: Minutes) -> Timetable {
     arrives = rows.time_cell("arrives")
     if arrives <= departs { fail rows.refusal(:takes_no_time) }
 
-    from = stops.number(rows.cell("from")) else fail rows.refusal(:lookalike("from"))
-    to = stops.number(rows.cell("to")) else fail rows.refusal(:lookalike("to"))
+    from = stops.number(rows.stop_cell("from")) else fail rows.refusal(:lookalike("from"))
+    to = stops.number(rows.stop_cell("to")) else fail rows.refusal(:lookalike("to"))
 
     trips.push(Trip { id, from, departs, to, arrives })
   }
@@ -135,12 +137,13 @@ pub fn read_trips(text: Str, recovery: Minutes) -> Timetable {
   Timetable { stops: stops.names, trips, empty_runs: Map(), recovery }
 }
 
-pub type BadDepot = blank | lookalike | missing_runs(count: Size, from: Text, to: Text)
+pub type BadDepot = blank | ditto | lookalike | missing_runs(count: Size, from: Text, to: Text)
 
 BadDepot is Shown {
   fn text(self) -> LogLine {
     match self {
       :blank => "--depot is blank"
+      :ditto => "for --depot, write the stop's name instead of a ditto mark"
       :lookalike => "--depot looks like a stop in the trips file, but its characters differ"
       :missing_runs(count, from, to) => {
         runs: LogLine = if count == 1 { "1 empty run is" } else { "{count} empty runs are" }
@@ -164,6 +167,7 @@ pub fn depot_stop(name: Str, edit stops: List<Text>) -> Stop {
   claim if succeeds and has_no_ditto(old stops) { has_no_ditto(stops) }
 
   if looks_blank(name) { fail BadDepot.blank }
+  if is_ditto(name.trim()) { fail BadDepot.ditto }
   var numbers = Numbering.of(stops)
   stop = numbers.number(name.trim()) else fail BadDepot.lookalike
   stops = numbers.names
@@ -284,8 +288,8 @@ pub fn read_empty_runs(text: Str, stops: [Text]) -> EmptyRuns {
       lists_run(text, at + 1, numbers.names, leg) and has_minutes(text, at + 1, runs.get(leg))
     }
 
-    from = numbers.number(rows.cell("from")) else fail rows.refusal(:lookalike("from"))
-    to = numbers.number(rows.cell("to")) else fail rows.refusal(:lookalike("to"))
+    from = numbers.number(rows.stop_cell("from")) else fail rows.refusal(:lookalike("from"))
+    to = numbers.number(rows.stop_cell("to")) else fail rows.refusal(:lookalike("to"))
     if runs.has((from, to)) { fail rows.refusal(:repeated_run) }
     runs[(from, to)] = parse_minutes(rows.cell("minutes")) else fail rows.refusal(:not_minutes)
     if from >= stops.size or to >= stops.size { ignored_count += 1 }
@@ -348,8 +352,14 @@ fn appearance(name: Str) -> Text {
   unicode.words(unicode.nfc(visible)).join(" ")
 }
 
-fn looks_blank(text: Str) -> Bool {
-  text.chars.all(char => char.is_space() or unicode.is_default_ignorable(char))
+fn is_unseen(char: Char) -> Bool { char.is_space() or unicode.is_default_ignorable(char) }
+
+fn looks_blank(text: Str) -> Bool { text.chars.all(is_unseen) }
+
+fn is_ditto(name: Str) -> Bool {
+  claim result or has_no_ditto([name])
+
+  unicode.trim_where(name, is_unseen) is "\"" | "\u{201c}" | "\u{201d}" | "\u{3003}"
 }
 
 // A file that's read a row at a time. `number` is the current row of its sheet.
@@ -433,6 +443,17 @@ fn Rows.cell(self, column: Str) -> Text {
   text = @reader.row[at].trim()
   if looks_blank(text) { fail @refusal(:blank(column)) }
   text
+}
+
+fn Rows.stop_cell(self, column: Str) -> Text {
+  proved require @number > 0 and not @reader.has_failed()
+  claim if succeeds {
+    result == value_at(@text, @number, column) and has_no_ditto([result])
+  }
+
+  name = @cell(column)
+  if is_ditto(name) { fail @refusal(:ditto(column)) }
+  name
 }
 
 fn Rows.time_cell(self, column: Str) -> Time {
