@@ -1297,3 +1297,26 @@ test "nor one that's given as the depot" with scenarios {
       == refusal("for --depot, write the stop's name instead of a ditto mark")
   })
 }
+
+test "Harbor and harbor aren't planned as two places" with scenarios {
+  trips = """
+    trip,from,departs,to,arrives
+    a,Market,06:00,harbor,06:30
+    b,harbor,06:45,Market,07:15
+    c,Market,09:00,Harbor,09:30
+
+    """
+
+  with_example(() => {
+    expect run_on(trips, "from,to,minutes\nHarbor,Harbor,20\n")
+      == refusal("trips: line 4: the stops harbor and Harbor read alike but for their capitals")
+  })
+}
+
+test "nor are \u{c9}glise and \u{e9}glise" with scenarios {
+  trips = "trip,from,departs,to,arrives\na,\u{c9}glise,06:00,\u{e9}glise,06:30\n"
+  reason = "the stops \"\u{c9}glise\" and \"\u{e9}glise\" read alike but for their capitals"
+  with_example(() => {
+    expect run_on(trips, no_runs) == refusal("trips: line 2: {reason}")
+  })
+}
