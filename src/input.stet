@@ -92,6 +92,17 @@ spec fn uses_stop(trips: [Trip], stop: Int) -> Bool {
   any trip in trips { trip.from == stop or trip.to == stop }
 }
 
+// No two stops that trips use read alike once capitals are ignored.
+spec fn spells_stops_one_way(trips: [Trip], stops: [Text]) -> Bool {
+  every later in 0..stops.size {
+    every earlier in 0..later {
+      if uses_stop(trips, earlier) and uses_stop(trips, later) {
+        caseless(stops[earlier]) != caseless(stops[later])
+      }
+    }
+  }
+}
+
 // The trips are the file's rows, in order, and the stops are just those that they use and any
 // depot. No two trips' names read alike, nor two stops'.
 pub spec fn lists_trips(text: [u8], stops: [Text], trips: [Trip], depot: Depot?) -> Bool {
@@ -102,6 +113,7 @@ pub spec fn lists_trips(text: [u8], stops: [Text], trips: [Trip], depot: Depot?)
     and are_distinct(trips.map(trip => trip.id))
     and are_distinct(stops)
     and has_no_ditto(stops)
+    and spells_stops_one_way(trips, stops)
 }
 
 // Returns a timetable that has no empty runs or depot yet.
@@ -351,6 +363,8 @@ fn appearance(name: Str) -> Text {
 
   unicode.words(unicode.nfc(visible)).join(" ")
 }
+
+fn caseless(name: Str) -> Text { unicode.name_key(appearance(name)) }
 
 fn is_unseen(char: Char) -> Bool { char.is_space() or unicode.is_default_ignorable(char) }
 

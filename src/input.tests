@@ -146,6 +146,53 @@ test "names that can be told apart are accepted" {
   expect name_problems(first, second) == [none, none]
 }
 
+// Whether a file is accepted whose two trips have these names, and one whose two stops do.
+fn are_accepted(first: Str, second: Str) -> List<Bool> {
+  name_problems(first, second).map(problem => problem is none)
+}
+
+test "no capital letter sets two stops apart, though it does two trips" {
+  for char in chars_with("Cased") {
+    name = "a{char}b"
+    for twin in [
+      unicode.lower(name),
+      "a{unicode.upper("{char}")}b",
+      "a{unicode.title_char(char)}b",
+    ] {
+      // Unicode pairs I with i, and so not with the Turkish letter that has no dot.
+      if unicode.nfc(twin) == unicode.nfc(name) or char == '\u{131}' { continue }
+      expect are_accepted(name, twin) == [true, false]
+    }
+  }
+}
+
+test "nor does one together with what a reader can't see" {
+  twin = each("e\u{301}glise Row", "\u{e9}glise\u{a0} row", "\u{c9}GLISE\u{200e} ROW")
+  expect are_accepted("\u{c9}glise Row", twin) == [true, false]
+}
+
+test "a file is refused just where a stop's second spelling first appears" (seed: u64) {
+  var rng = random.new(seed), text = copy trips_header, seen = List<Text>(), clash_line: Int? = none
+  names = ["Mill", "Mill", "Mill", "mill", "MILL", "Quay", "Quay", "qUay", "zoo", "zoo", "Yew"]
+  for row in 0..rng.below(8) {
+    (from, to) = (names[rng.below(names.size)], names[rng.below(names.size)])
+    text.add("t{row},{from},6:00,{to},6:30\n")
+    for name in [from, to] {
+      clashes = seen.any(other => other != name and other.lower_ascii() == name.lower_ascii())
+      if clashes and clash_line is none { clash_line = row + 2 }
+      seen.push(name)
+    }
+  }
+
+  expect refusal(() => { _ = read_trips(text, 0) })?.line == clash_line
+}
+
+test "spellings that only the empty runs have are ignored and listed, whatever their capitals" {
+  runs = read_empty_runs("from,to,minutes\nmill,MILL,5\n", ["Mill"])
+  expect runs.applied.is_empty()
+  expect runs.ignored == IgnoredRuns { count: 1, stops: ["mill", "MILL"] }
+}
+
 test "a name may have hidden characters if it always has them, and a trip may have a stop's name" {
   table = read_trips("{trips_header}Y,X,6:00,Y\u{200e},6:30\nX,Y\u{200e},7:00,X,7:30\n", 0)
   expect table.stops == ["X", "Y\u{200e}"] and table.trips.size == 2
