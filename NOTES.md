@@ -1,5 +1,10 @@
 # Notes
 
+## Open questions
+- **Should `--depot harbor` be refused if the trips say `Harbor`?** Only the trips file's own stops
+  are compared without capitals. So that depot is a separate place, and the input is refused only if
+  its runs are missing.
+
 ## Rules that must always hold
 1. Every trip is run exactly once, at its published time.
 2. A bus always has time for its recovery minutes and its empty travel before its next trip.
@@ -28,7 +33,7 @@
 - Columns are found by their names. Others are ignored, but no two may share a name. Any number may
   have no name.
 - Spaces around a value or a column's name are dropped, but case matters in the names of columns,
-  stops and trips.
+  stops and trips. The trips file can't have two stops that only case sets apart.
 - The input is refused if two trips, or two stops in either file, have different names that read
   alike. Invisible characters, the kind or width of a space, and the way that an accent is encoded
   don't set two names apart.

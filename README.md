@@ -102,6 +102,10 @@ plan's buses are numbered by the times shown.
   quoted cell may have commas and quotes.
 - A stop can't be just a ditto mark, in either file or as the depot. That's one of `"`, `“`, `”` or
   `〃`, without the spaces around it. Other names may have quotes, and other columns may have dittos.
+- The trips file is refused if two of its stops read alike once capitals are ignored, as Église and
+  église do. Capitals are paired by Unicode's default rules, so ß goes with SS, but Turkish ı
+  doesn't go with I, nor İ with i. Trips' names may differ only in capitals, and a `harbor` that's
+  only in the empty runs is ignored and listed.
 - 00:05 is the start of the service day, and 24:05 is after midnight. No option changes that.
 - Lookalike letters from different alphabets, such as a Latin A and a Cyrillic one, make different
   names. A name may mix alphabets.
@@ -149,8 +153,9 @@ of depots, so for a visit it's given the two trips with their pull-outs and pull
   empty runs are just those that the other file lists between those stops and any depot.
 - Every other empty run is counted once as ignored. The unused stops that those runs name are listed
   once each, and no other stop is. The count and the list come just before the new plan (7).
-- No two trips have names that read alike, and nor do two stops, in either file. Which names read
-  alike is only tested.
+- No two trips have names that read alike, and nor do two stops, in either file. No two stops that
+  trips use read alike once capitals are ignored. Which names read alike, either way, is only
+  tested.
 - No stop is named by a bare ditto mark, in either file or as the depot. That one with unusual
   spaces around it is refused too is only tested.
 - In a plan's table of days, every trip has exactly one row, with its published stops and times.

@@ -15,6 +15,7 @@ pub type Problem =
   | repeated_trip(Text)
   | lookalike(Text)
   | ditto(Text)
+  | two_spellings(first: Text, second: Text)
   | repeated_run
 
 pub data BadLine { line: Size, problem: Problem }
@@ -33,6 +34,8 @@ BadLine is Shown {
       :lookalike(column) =>
         "the name under {column} looks like an earlier one, but its characters differ"
       :ditto(column) => "under {column}, write the stop's name instead of a ditto mark"
+      :two_spellings(first, second) =>
+        "the stops {first} and {second} read alike but for their capitals"
       :repeated_run => "this pair of stops is listed twice"
     }
 
@@ -125,12 +128,14 @@ pub fn read_trips(text: Str, recovery: Minutes) -> Timetable {
   }
 
   var stops = Numbering {}, ids = Numbering {}, trips = List<Trip>()
+  var spellings = Map<Text, Text>()  // Each stop's name, by its caseless form.
   var rows = Rows.open(text, ["trip", "from", "departs", "to", "arrives"])
   while rows.next() {
     invariant rows.text == text and rows.number == trips.size
     invariant are_single_lines(sheet_of(text)[..rows.number + 1])
     invariant every at, trip in trips { lists_trip(text, at + 1, stops.names, trip) }
     invariant ids.names == trips.map(trip => trip.id)
+    invariant every name in stops.names { spellings.get(caseless(name)) == name }
 
     id = rows.cell("trip")
     number = ids.number(id) else fail rows.refusal(:lookalike("trip"))
@@ -140,13 +145,29 @@ pub fn read_trips(text: Str, recovery: Minutes) -> Timetable {
     arrives = rows.time_cell("arrives")
     if arrives <= departs { fail rows.refusal(:takes_no_time) }
 
-    from = stops.number(rows.stop_cell("from")) else fail rows.refusal(:lookalike("from"))
-    to = stops.number(rows.stop_cell("to")) else fail rows.refusal(:lookalike("to"))
+    from = rows.trip_stop("from", edit stops, edit spellings)
+    to = rows.trip_stop("to", edit stops, edit spellings)
 
     trips.push(Trip { id, from, departs, to, arrives })
   }
 
   Timetable { stops: stops.names, trips, empty_runs: Map(), recovery }
+}
+
+// Numbers the stop in this column of the trips file.
+fn Rows.trip_stop(
+  self,
+  column: Str,
+  edit stops: Numbering,
+  edit spellings: Map<Text, Text>,
+) -> Stop {
+  proved require @number > 0 and not @reader.has_failed()
+
+  name = @stop_cell(column)
+  stop = stops.number(name) else fail @refusal(:lookalike(column))
+  first = spellings.get_or_insert(caseless(name), name)
+  if first != name { fail @refusal(:two_spellings(first, name)) }
+  stop
 }
 
 pub type BadDepot = blank | ditto | lookalike | missing_runs(count: Size, from: Text, to: Text)

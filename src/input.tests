@@ -140,8 +140,7 @@ test "nor does the way that a character is encoded, or what the report's tables 
 }
 
 test "names that can be told apart are accepted" {
-  (first, second) =
-    each(("Mill", "mill"), ("Mill Row", "MillRow"), ("Cafe", "Caf\u{e9}"), ("Bay 2", "Bay \u{b2}"))
+  (first, second) = each(("Mill Row", "MillRow"), ("Cafe", "Caf\u{e9}"), ("Bay 2", "Bay \u{b2}"))
 
   expect name_problems(first, second) == [none, none]
 }
