@@ -139,16 +139,16 @@ The old Go test is also asked about every connection in the new plan, on every r
 of depots, so for a visit it's given the two trips with their pull-outs and pull-ins attached.
 
 **Proved** of every result that passes those checks, whatever the Go code and the searches do:
-- No plan that obeys rules 1 and 2 has fewer buses than the new one (5). So the fleet is never
-  larger than the old plan's (3), and trimming never adds a bus (4).
-- No such plan with the same number of buses drives empty for fewer minutes (6). With a depot, that
+- No plan that obeys rules 1 and 2 has fewer buses than the new one (3). So the fleet is never
+  larger than the old plan's (3), and trimming never adds a bus (3).
+- No such plan with the same number of buses drives empty for fewer minutes (4). With a depot, that
   counts pull-outs and pull-ins, and compares plans that visit it by [the same rule](#a-depot).
-- `--longest-wait` never changes the new plan's number of buses (10).
-- `--round-pull-outs` never changes the new plan's number of buses, or its empty minutes (11).
+- `--longest-wait` never changes the new plan's number of buses (3).
+- `--round-pull-outs` never changes the new plan's number of buses, or its empty minutes (9).
 
 **Proved** of every report that has at least one trip:
 - It shows a checked result for the files and options that were given.
-- No cell of either file has a line break, so none hides a row (13).
+- No cell of either file has a line break, so none hides a row (6).
 - The trips are the rows of the trips file, with the names, stops and times that they give. The
   empty runs are just those that the other file lists between those stops and any depot.
 - Every other empty run is counted once as ignored. The unused stops that those runs name are listed
@@ -163,11 +163,11 @@ of depots, so for a visit it's given the two trips with their pull-outs and pull
   minutes.
 - With a depot, each bus's rows begin with a pull-out from it and end with a pull-in to it. Each
   takes its listed minutes, or none if the trip's stop is the depot. A visit includes the depot's
-  turning time, which is the run listed from the depot to itself (9).
+  turning time, which is the run listed from the depot to itself (2).
 - A bus with time to visit the depot never waits at a stop for more than `--longest-wait`, not
-  counting its recovery or turning. No bus waits longer than that after a pull-out (10).
+  counting its recovery or turning. No bus waits longer than that after a pull-out (8).
 - With `--round-pull-outs`, a pull-out starts at a round time, except in the three cases
-  [above](#round-times). Rounding only moves it earlier, and by less than MINUTES (12). A pull-out
+  [above](#round-times). Rounding only moves it earlier, and by less than MINUTES (9). A pull-out
   that isn't rounded ends as its trip departs.
 - Each plan's totals are right, and agree with its table of days. The buses there are numbered from
   1 with no gaps, and the rows that aren't trips add up to its empty minutes.
@@ -181,7 +181,7 @@ days under it, and nothing else.
 
 **Only tested:**
 - That good files and options are accepted, and that bad ones get the right message.
-- That the csv library then finds just one row for each line that isn't blank (13).
+- That the csv library then finds just one row for each line that isn't blank (6).
 - That the searches always end, with a result that passes, and that nothing panics. Their answers
   are compared with an exhaustive search and an assignment solver too.
 - That the plan shown as the old one follows the old rule, and that the Go test agrees with the rule
@@ -189,8 +189,8 @@ days under it, and nothing else.
 - That the rows show a visit only where the rule calls for one, and that `--longest-wait` leaves the
   old plan's buses with the same trips.
 - That rounding leaves the same trips sharing a bus in every plan, and doesn't change the bound's
-  roles or the old and rematched plans' totals (11).
-- That adding runs for unused stops changes nothing in the report but the paragraph about them (8).
+  roles or the old and rematched plans' totals (9).
+- That adding runs for unused stops changes nothing in the report but the paragraph about them (7).
 - The order of the new plan's buses and of the unused stops, the tables' headers and layout, and the
   rest of the text around the tables, including the saving, the counts of trips, the lines that give
   the depot, the longest wait and the rounding, and the warning about missing runs.
