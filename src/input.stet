@@ -1,7 +1,9 @@
 // Reads a timetable from its two CSV files.
 import csv
-import unicode
 import ./clock
+import ./names {
+  BadName, Numbering, appearance, are_distinct, caseless, has_no_ditto, looks_blank, names_stop,
+}
 import ./timetable { Depot, Minutes, Stop, Time, Timetable, Trip }
 
 pub type Problem =
@@ -65,24 +67,6 @@ pub spec fn value_at(text: [u8], row: Int, column: [u8]) -> [u8] {
   (cells.get(at) else []).trim()
 }
 
-pub spec fn names_stop(stops: [Text], stop: Stop, name: [u8]) -> Bool {
-  stop < stops.size and stops[stop] == name
-}
-
-// No two of the names read alike.
-pub spec fn are_distinct(names: [Text]) -> Bool {
-  every later in 0..names.size {
-    every earlier in 0..later { appearance(names[earlier]) != appearance(names[later]) }
-  }
-}
-
-// A ditto mark stands for a different stop in each row, so it can't be the name of one.
-pub spec fn has_no_ditto(stops: [Text]) -> Bool {
-  every stop in stops {
-    stop != "\"" and stop != "\u{201c}" and stop != "\u{201d}" and stop != "\u{3003}"
-  }
-}
-
 pub spec fn lists_trip(text: [u8], row: Int, stops: [Text], trip: Trip) -> Bool {
   trip.id == value_at(text, row, "trip")
     and names_stop(stops, trip.from, value_at(text, row, "from"))
@@ -127,26 +111,26 @@ pub fn read_trips(text: Str, recovery: Minutes) -> Timetable {
       and result.depot is none
   }
 
-  var stops = Numbering {}, ids = Numbering {}, trips = List<Trip>()
-  var spellings = Map<Text, Text>()  // Each stop's name, by its caseless form.
+  var stops = Numbering(capitals: :ignored), ids = Numbering(capitals: :significant)
+  var trips = List<Trip>()
   var rows = Rows.open(text, ["trip", "from", "departs", "to", "arrives"])
   while rows.next() {
     invariant rows.text == text and rows.number == trips.size
     invariant are_single_lines(sheet_of(text)[..rows.number + 1])
     invariant every at, trip in trips { lists_trip(text, at + 1, stops.names, trip) }
     invariant ids.names == trips.map(trip => trip.id)
-    invariant every name in stops.names { spellings.get(caseless(name)) == name }
+    invariant stops.capitals is :ignored
 
     id = rows.cell("trip")
-    number = ids.number(id) else fail rows.refusal(:lookalike("trip"))
+    number = ids.number(id) catch e { fail rows.name_refusal("trip", e) }
     if number < trips.size { fail rows.refusal(:repeated_trip(id)) }
 
     departs = rows.time_cell("departs")
     arrives = rows.time_cell("arrives")
     if arrives <= departs { fail rows.refusal(:takes_no_time) }
 
-    from = rows.trip_stop("from", edit stops, edit spellings)
-    to = rows.trip_stop("to", edit stops, edit spellings)
+    from = rows.stop_cell("from", edit stops)
+    to = rows.stop_cell("to", edit stops)
 
     trips.push(Trip { id, from, departs, to, arrives })
   }
@@ -154,30 +138,15 @@ pub fn read_trips(text: Str, recovery: Minutes) -> Timetable {
   Timetable { stops: stops.names, trips, empty_runs: Map(), recovery }
 }
 
-// Numbers the stop in this column of the trips file.
-fn Rows.trip_stop(
-  self,
-  column: Str,
-  edit stops: Numbering,
-  edit spellings: Map<Text, Text>,
-) -> Stop {
-  proved require @number > 0 and not @reader.has_failed()
-
-  name = @stop_cell(column)
-  stop = stops.number(name) else fail @refusal(:lookalike(column))
-  first = spellings.get_or_insert(caseless(name), name)
-  if first != name { fail @refusal(:two_spellings(first, name)) }
-  stop
-}
-
-pub type BadDepot = blank | ditto | lookalike | missing_runs(count: Size, from: Text, to: Text)
+pub type BadDepot = bad_name(BadName) | missing_runs(count: Size, from: Text, to: Text)
 
 BadDepot is Shown {
   fn text(self) -> LogLine {
     match self {
-      :blank => "--depot is blank"
-      :ditto => "for --depot, write the stop's name instead of a ditto mark"
-      :lookalike => "--depot looks like a stop in the trips file, but its characters differ"
+      :bad_name(:blank) => "--depot is blank"
+      :bad_name(:ditto) => "for --depot, write the stop's name instead of a ditto mark"
+      :bad_name(:lookalike | :two_spellings(_, _)) =>
+        "--depot looks like a stop in the trips file, but its characters differ"
       :missing_runs(count, from, to) => {
         runs: LogLine = if count == 1 { "1 empty run is" } else { "{count} empty runs are" }
         "{runs} missing to or from the depot, such as {from} to {to}"
@@ -199,10 +168,8 @@ pub fn depot_stop(name: Str, edit stops: List<Text>) -> Stop {
 
   claim if succeeds and has_no_ditto(old stops) { has_no_ditto(stops) }
 
-  if looks_blank(name) { fail BadDepot.blank }
-  if is_ditto(name.trim()) { fail BadDepot.ditto }
   var numbers = Numbering.of(stops)
-  stop = numbers.number(name.trim()) else fail BadDepot.lookalike
+  stop = numbers.number_stop(name.trim()) catch e { fail BadDepot.bad_name(e) }
   stops = numbers.names
   stop
 }
@@ -314,15 +281,15 @@ pub fn read_empty_runs(text: Str, stops: [Text]) -> EmptyRuns {
     invariant ignored_count
       == range_list(1, rows.number + 1).count(row => not stays_within(text, row, stops))
     invariant every stop in stops.size..numbers.names.size {
-      any leg in legs { leg.0 == stop or leg.1 == stop }
+      has_no_ditto([numbers.names[stop]]) and any leg in legs { leg.0 == stop or leg.1 == stop }
     }
 
     invariant every at, leg in legs {
       lists_run(text, at + 1, numbers.names, leg) and has_minutes(text, at + 1, runs.get(leg))
     }
 
-    from = numbers.number(rows.stop_cell("from")) else fail rows.refusal(:lookalike("from"))
-    to = numbers.number(rows.stop_cell("to")) else fail rows.refusal(:lookalike("to"))
+    from = rows.stop_cell("from", edit numbers)
+    to = rows.stop_cell("to", edit numbers)
     if runs.has((from, to)) { fail rows.refusal(:repeated_run) }
     runs[(from, to)] = parse_minutes(rows.cell("minutes")) else fail rows.refusal(:not_minutes)
     if from >= stops.size or to >= stops.size { ignored_count += 1 }
@@ -335,67 +302,6 @@ pub fn read_empty_runs(text: Str, stops: [Text]) -> EmptyRuns {
 }
 
 fn parse_minutes(text: Str) -> Minutes? { Minutes.of(try text.parse_digits(10)) }
-
-// Numbers names in the order that they're first used. No two read alike, or a trip would seem to be
-// run twice, and a bus would seem able to wait or drive where it can't.
-type Numbering {
-  names: List<Text> = [],
-  by_name: Map<Text, Size> = Map(),
-  appearances: Set<Text> = Set(),
-}
-  claim every name, number in @by_name { number < @names.size and @names[number] == name }
-  claim every name in @names { @appearances.has(appearance(name)) }
-  claim are_distinct(@names)
-
-fn Numbering.of(names: [Text]) -> Numbering {
-  proved require are_distinct(names)
-  claim result.names == names
-
-  var numbers = Numbering {}
-  for name in names {
-    _ = numbers.number(name) else panic("no two of the names read alike")
-  }
-
-  numbers
-}
-
-// Returns none if a different name reads the same.
-fn Numbering.number(edit self, name: Str) -> Size? {
-  claim if result is some(number) {
-    number < @names.size
-      and @names[number] == name
-      and @names == if (old @names).has(name) { old @names } else { old @names + [name] }
-  }
-
-  if @by_name.get(name) is some(number) { return number }
-  if not @appearances.add(appearance(name)) { return none }
-  @by_name[name] = @names.size
-  @names.push(name)
-  @names.size - 1
-}
-
-// What a reader sees of a name in the report's tables. They can't tell one kind of space from
-// another, or whether an accent is a character of its own.
-fn appearance(name: Str) -> Text {
-  var visible = ""
-  for char in unicode.format_table([[name]], []).chars {
-    if not unicode.is_default_ignorable(char) { visible.push_char(char) }
-  }
-
-  unicode.words(unicode.nfc(visible)).join(" ")
-}
-
-fn caseless(name: Str) -> Text { unicode.name_key(appearance(name)) }
-
-fn is_unseen(char: Char) -> Bool { char.is_space() or unicode.is_default_ignorable(char) }
-
-fn looks_blank(text: Str) -> Bool { text.chars.all(is_unseen) }
-
-fn is_ditto(name: Str) -> Bool {
-  claim result or has_no_ditto([name])
-
-  unicode.trim_where(name, is_unseen) is "\"" | "\u{201c}" | "\u{201d}" | "\u{3003}"
-}
 
 // A file that's read a row at a time. `number` is the current row of its sheet.
 // It keeps the columns' names itself, as csv.named_reader refuses two whose names are just a space.
@@ -470,25 +376,37 @@ fn not_csv(error: csv.ParseError) -> BadLine {
 
 fn Rows.refusal(self, take problem: Problem) -> BadLine { BadLine { line: @reader.line, problem } }
 
+fn Rows.name_refusal(self, column: Str, take reason: BadName) -> BadLine {
+  @refusal(match reason {
+    :blank => :blank(column)
+    :ditto => :ditto(column)
+    :lookalike => :lookalike(column)
+    :two_spellings(first, second) => :two_spellings(first, second)
+  })
+}
+
+fn Rows.value(self, column: Str) -> Str {
+  proved require @number > 0 and not @reader.has_failed()
+  claim result == value_at(@text, @number, column)
+
+  at = @names.find(column) else panic("Rows.open has checked the columns")
+  @reader.row[at].trim()
+}
+
+// The value in this column, which can't be blank.
 fn Rows.cell(self, column: Str) -> Text {
   proved require @number > 0 and not @reader.has_failed()
   claim if succeeds { result == value_at(@text, @number, column) }
 
-  at = @names.find(column) else panic("Rows.open has checked the columns")
-  text = @reader.row[at].trim()
+  text = @value(column)
   if looks_blank(text) { fail @refusal(:blank(column)) }
   text
 }
 
-fn Rows.stop_cell(self, column: Str) -> Text {
+fn Rows.stop_cell(self, column: Str, edit stops: Numbering) -> Stop {
   proved require @number > 0 and not @reader.has_failed()
-  claim if succeeds {
-    result == value_at(@text, @number, column) and has_no_ditto([result])
-  }
 
-  name = @cell(column)
-  if is_ditto(name) { fail @refusal(:ditto(column)) }
-  name
+  stops.number_stop(@value(column)) catch e { fail @name_refusal(column, e) }
 }
 
 fn Rows.time_cell(self, column: Str) -> Time {

@@ -1,4 +1,5 @@
 import random
+import unicode
 import ./samples
 
 const trips_header = "trip,from,departs,to,arrives\n"

@@ -2,6 +2,7 @@
 import cli
 import io
 import ./input { IgnoredRuns }
+import ./names
 import ./report
 import ./schedule { Schedule }
 import ./timetable { Depot, Minutes, Rounding, Timetable }
@@ -55,7 +56,7 @@ spec fn has_depot_asked_for(table: Timetable, options: Options) -> Bool {
   depot.longest_wait == options.longest_wait
     and depot.rounding == options.round_pull_outs
     and options.depot is some(name)
-    and input.names_stop(table.stops, depot.stop, name.trim())
+    and names.names_stop(table.stops, depot.stop, name.trim())
 }
 
 fn read_timetable(options: Options) -> (Timetable, IgnoredRuns) {
