@@ -1,5 +1,12 @@
+import csv
 import random
 import unicode
+import ./clock
+import ./input/bad_line { BadLine, Problem }
+import ./input/depot_checks { depot_stop }
+import ./input/runs_file { EmptyRuns, IgnoredRuns, read_empty_runs }
+import ./input/trips_file { read_trips }
+import ./timetable { Stop, Trip }
 import ./samples
 
 const trips_header = "trip,from,departs,to,arrives\n"

@@ -1,7 +1,10 @@
 // Chains a timetable's trips into days of work for as few buses as possible.
 import cli
 import io
-import ./input { IgnoredRuns }
+import ./input/bad_line { BadLine }
+import ./input/depot_checks
+import ./input/runs_file { IgnoredRuns }
+import ./input/trips_file
 import ./names
 import ./report
 import ./schedule { Schedule }
@@ -45,7 +48,7 @@ fn with_rounding_range(take error: cli.Error) -> cli.Error {
 
 type BadInput { message: LogLine }
 
-fn read_file<T: Owned>(file: cli.File, parse: fn(Str) -> T fails input.BadLine) -> T {
+fn read_file<T: Owned>(file: cli.File, parse: fn(Str) -> T fails BadLine) -> T {
   text = io.read_text(file.path()) catch e { fail BadInput { message: "{e}" } }
   parse(text) catch e { fail BadInput { message: "{file}: {e}" } }
 }
@@ -66,22 +69,25 @@ fn read_timetable(options: Options) -> (Timetable, IgnoredRuns) {
     timetable.recovery == options.recovery
       and (any io.read_text(path, _) returned contents {
         path == options.trips.path()
-          and input.lists_trips(contents, timetable.stops, timetable.trips, timetable.depot)
+          and trips_file.lists_trips(contents, timetable.stops, timetable.trips, timetable.depot)
       })
       and any io.read_text(path, _) returned contents {
         path == options.empty_runs.path()
-          and input.lists_runs(contents, timetable.stops, timetable.empty_runs)
-          and input.lists_ignored(contents, timetable.stops, ignored)
+          and runs_file.lists_runs(contents, timetable.stops, timetable.empty_runs)
+          and runs_file.lists_ignored(contents, timetable.stops, ignored)
       }
   }
 
   claim if succeeds {
-    has_depot_asked_for(result.0, options) and input.lists_depot_runs(result.0)
+    has_depot_asked_for(result.0, options) and depot_checks.lists_depot_runs(result.0)
   }
 
-  var table = read_file(options.trips, text => input.read_trips(text, options.recovery))
+  var table = read_file(options.trips, text => trips_file.read_trips(text, options.recovery))
   if options.depot is some(name) {
-    stop = input.depot_stop(name, edit table.stops) catch e { fail BadInput { message: "{e}" } }
+    stop = depot_checks.depot_stop(name, edit table.stops) catch e {
+      fail BadInput { message: "{e}" }
+    }
+
     table.depot = Depot {
       stop,
       longest_wait: options.longest_wait,
@@ -89,9 +95,12 @@ fn read_timetable(options: Options) -> (Timetable, IgnoredRuns) {
     }
   }
 
-  empty_runs = read_file(options.empty_runs, text => input.read_empty_runs(text, table.stops))
+  empty_runs = read_file(options.empty_runs, text => runs_file.read_empty_runs(text, table.stops))
   table.empty_runs = empty_runs.applied
-  input.check_depot_runs(table) catch e { fail BadInput { message: "{options.empty_runs}: {e}" } }
+  depot_checks.check_depot_runs(table) catch e {
+    fail BadInput { message: "{options.empty_runs}: {e}" }
+  }
+
   (table, empty_runs.ignored)
 }
 

@@ -2,7 +2,7 @@
 import unicode
 import ./bound { Bound, Role }
 import ./clock
-import ./input { IgnoredRuns }
+import ./input/runs_file { IgnoredRuns }
 import ./plan { Plan, empty_driving, is_workable }
 import ./roster { Span, Line }
 import ./schedule { Schedule }

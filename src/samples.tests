@@ -1,12 +1,13 @@
 // Timetables that the tests share.
 import random
-import ./input
+import ./input/runs_file
+import ./input/trips_file
 import ./timetable { Depot, Minutes, Rounding, Stop, Timetable, Trip }
 
 // Reads the rows of the two files, without their headers.
 pub fn written(trips: [Str], empty_runs: [Str], recovery: Minutes) -> Timetable {
-  var table = input.read_trips("trip,from,departs,to,arrives\n{trips.join("\n")}", recovery)
-  runs = input.read_empty_runs("from,to,minutes\n{empty_runs.join("\n")}", table.stops)
+  var table = trips_file.read_trips("trip,from,departs,to,arrives\n{trips.join("\n")}", recovery)
+  runs = runs_file.read_empty_runs("from,to,minutes\n{empty_runs.join("\n")}", table.stops)
   table.empty_runs = runs.applied
   table
 }
