@@ -1,6 +1,6 @@
 import random
 import ./helpers { named, runs_refusal, trips_header, trips_refusal }
-import ./runs_file { EmptyRuns, read_empty_runs }
+import ./runs_file { read_empty_runs }
 import ./trips_file { read_trips }
 
 test "a file needs its header, but no rows" {
@@ -84,87 +84,67 @@ test "a stray quote is refused if it swallows a line break at the end of a colum
   expect read_empty_runs(text, []) fails BadLine { line: 1, problem: :line_break }
 }
 
-// A file in which a few cells have a stray quote before them, after them or in their place.
-fn with_stray_quotes(rows: [Text], edit rng: random.Rng) -> Text {
-  var sheet: List<List<Text>> = rows.map(row => row.split(',').map(cell => "{cell}"))
-  for _ in 0..2 + rng.below(3) {
-    edit cells = sheet[rng.below(sheet.size)]
-    edit cell = cells[rng.below(cells.size)]
-    if cell.has('"') { continue }  // More quotes could make a proper cell of it.
-    cell = match rng.below(3) {
-      0 => "\"{cell}"
-      1 => "{cell}\""
-      else => "\""
+fn split_cells(rows: [Str]) -> List<List<Text>> {
+  rows.map(row => row.split(',').map(cell => "{cell}"))
+}
+
+// A file whose quotes may mislead. Either each row ends with two notes, which may be ditto marks,
+// have several lines or be left off, or a few cells have a stray quote.
+fn with_odd_quotes(rows: [Str], edit rng: random.Rng) -> Text {
+  var sheet = split_cells(rows)
+  if rng.below(2) == 0 {
+    notes = ["", "", "", "n", "\"a, b\"", "\"", "\"", "\"a\nb\"", "\"a\n\n,,,,,,\""]
+    for edit cells in sheet {
+      for _ in 0..2 {
+        if rng.below(20) == 0 { continue }
+        cells.push(if rng.below(2) == 0 { "" } else { notes[rng.below(notes.size)] })
+      }
+    }
+  } else {
+    for _ in 0..2 + rng.below(3) {
+      edit cells = sheet[rng.below(sheet.size)]
+      edit cell = cells[rng.below(cells.size)]
+      if cell.has('"') { continue }  // More quotes could make a proper cell of it.
+      strays: List<Text> = ["\"{cell}", "{cell}\"", "\""]
+      cell = strays[rng.below(3)]
     }
   }
 
   line_end = ["\n", "\r\n", "\n\n"][rng.below(3)]
-  sheet.map(cells => cells.join(",")).join(line_end)
-}
-
-test "wherever quotes go astray, a file is refused or all of its rows are read" (seed: u64) {
-  var rng = random.new(seed)
-  var trip_rows: List<Text> = ["route,trip,from,departs,via,to,arrives,note"]
-  var run_rows: List<Text> = ["from,to,note,minutes"]
-  for row in 0..4 {
-    trip_rows.push("r,t{row},X,6:00,n,Y,6:30,n")
-    run_rows.push("s{row},s{row},n,5")
-  }
-
-  for _ in 0..50 {
-    trips = with_stray_quotes(trip_rows, edit rng)
-    runs = with_stray_quotes(run_rows, edit rng)
-    trip_count: Int? = some(read_trips(trips, 0).trips.size) catch _ { none }
-    run_count: Int? = some(read_empty_runs(runs, ["s0", "s1", "s2", "s3"]).applied.size) catch _ {
-      none
-    }
-
-    expect trip_count is none or trip_count == 4
-    expect run_count is none or run_count == 4
-  }
-}
-
-// Ends each row with two notes. One may be a ditto mark, have several lines or be left off.
-fn with_notes(rows: [Text], edit rng: random.Rng) -> Text {
-  notes = [",", ",", ",", ",n", ",\"a, b\"", ",\"", ",\"", ",\"a\nb\"", ",\"a\n\n,,,,,,\"", ""]
-  line_end = ["\n", "\r\n", "\n\n"][rng.below(3)]
-  var text = ""
-  for row in rows {
-    text.add(row)
-    for _ in 0..2 {
-      text.add(if rng.below(2) == 0 { "," } else { notes[rng.below(notes.size)] })
-    }
-
-    text.add(line_end)
-  }
-
-  text
+  sheet.map(cells => cells.join(",")).join(line_end) + ["", line_end][rng.below(2)]
 }
 
 fn lines_under_header(text: Str) -> Int { text.lines().count(line => not line.is_blank()) - 1 }
 
-test "whatever its notes, a file is refused or each of its lines is read as a row" (seed: u64) {
+test "whatever its quotes, a file is refused or each of its lines is read as a row" (seed: u64) {
   var rng = random.new(seed)
-  for _ in 0..50 {
-    trips = with_notes(
-      [trips_header.trim(), "a,X,6:00,Y,6:30", "b,X,6:00,Y,6:30", "c,X,6:00,Y,6:30"],
-      edit rng,
-    )
+  trip_rows = [
+    "route,trip,from,departs,via,to,arrives,note",
+    "r,a,X,6:00,n,Y,6:30,n",
+    "r,b,X,6:00,n,Y,6:30,n",
+    "r,c,X,6:00,n,Y,6:30,n",
+    "r,d,X,6:00,n,Y,6:30,n",
+  ]
 
-    trip_count: Int? = some(read_trips(trips, 0).trips.size) catch _ { none }
-    expect trip_count is none or trip_count == lines_under_header(trips)
+  // The last run is ignored, since no trip uses Z.
+  run_rows = ["from,to,via,minutes", "X,X,n,5", "X,Y,n,5", "Y,Y,n,5", "Y,Z,n,5"]
+  for _ in 0..150 {
+    trips = with_odd_quotes(trip_rows, edit rng)
+    if trips_refusal(trips) is none {
+      expect read_trips(trips, 0).trips.size == 4 and lines_under_header(trips) == 4
+    }
 
-    runs = with_notes(["from,to,minutes", "X,Y,5", "Y,Y,5", "Y,Z,5"], edit rng)
-    found: EmptyRuns? = some(read_empty_runs(runs, ["X", "Y"])) catch _ { none }
-    if found is some(EmptyRuns { applied, ignored }) {
-      expect applied.size + ignored.count == lines_under_header(runs)
+    runs = with_odd_quotes(run_rows, edit rng)
+    if runs_refusal(runs, ["X", "Y"]) is none {
+      found = read_empty_runs(runs, ["X", "Y"])
+      expect found.applied.size == 3 and found.ignored.count == 1 and lines_under_header(runs) == 4
     }
   }
 }
 
 // Quotes every cell, and puts `extra` at the end of one. A blank line follows each row.
 fn with_extra(rows: [Str], row: Int, column: Int, extra: Str) -> Text {
-  var sheet: List<List<Text>> = rows.map(line => line.split(',').map(cell => "{cell}"))
+  var sheet = split_cells(rows)
   sheet[row][column].add(extra)
   sheet.map(cells => "\"{cells.join("\",\"")}\"\n\n").join("")
 }
