@@ -16,8 +16,19 @@ fn with_example(scene: fn()) {
   })
 }
 
-fn refusal(message: Str) -> CommandResult {
-  CommandResult { exit_code: 2, stderr: "fewer-buses: {message}\n" }
+// Runs `scene` on a machine that has these files, each with its name.
+pub fn with_files(files: [(Str, [u8])], scene: fn()) {
+  scenarios.run(main, autostart: false, files: files, () => scene())
+}
+
+// Runs the command once, with 5 minutes of recovery unless `options` gives another.
+pub fn run_on(trips: [u8], runs: [u8], options: Str = "") -> CommandResult {
+  var outcome = CommandResult {}
+  with_files([("trips", trips), ("runs", runs)], () => {
+    outcome = run_command("trips runs --recovery 5 {options}")
+  })
+
+  outcome
 }
 
 test "the example prints both plans' totals, each bus's day and the bound" with scenarios {
@@ -43,57 +54,12 @@ test "the old plan's days are printed on request" with scenarios {
   })
 }
 
-test "bad input is refused, and no plan is printed" with scenarios {
-  with_example(() => {
-    expect run_command("trips runs") == refusal("--recovery is needed (see --help)")
-    expect run_command("trips runs --recovery -1")
-      == refusal("--recovery must be 0 to 4294967295 (see --help)")
-    expect run_command("trips gone --recovery 5") == refusal("\"gone\": no such file or folder")
-    expect run_command("runs trips --recovery 5")
-      == refusal("runs: line 1: there's no column named trip")
-
-    write_file("runs", "from,to,minutes\nMarket,Harbor,10\nHarbor,Market,soon\n")
-    expect run_command("trips runs --recovery 5")
-      == refusal("runs: line 3: minutes isn't a whole number from 0 to 4294967295")
-  })
-}
-
-test "each mistake in a row is explained" with scenarios {
-  (row, reason) = each(
-    ("a,X,7:00,Y,7:30", "trip a is listed twice"),
-    ("b,X,7:00, ,7:30", "\"to\" is blank"),
-    (
-      "b,Y\u{200e},7:00,X,7:30",
-      "the name under from looks like an earlier one, but its characters differ",
-    ),
-    (
-      "b,\",7:00,Y,7:30\nc,\",8:00,Y,8:30",
-      "a cell can't have a line break: remove it, or any stray quote",
-    ),
-    ("b,X,7am,Y,7:30", "\"departs\" isn't a time such as 06:30 or 25:10"),
-    ("b,X,23:50,Y,0:10", "a trip has to arrive after it departs (write 00:10 at night as 24:10)"),
-  )
-
-  with_example(() => {
-    write_file("trips", "trip,from,departs,to,arrives\na,X,6:00,Y,6:30\n{row}\n")
-    expect run_command("trips runs --recovery 5") == refusal("trips: line 3: {reason}")
-  })
-}
-
-test "a turning time isn't dropped because its stop has a hidden mark" with scenarios {
-  reason = "the name under from looks like an earlier one, but its characters differ"
-  with_example(() => {
-    write_file("runs", "from,to,minutes\nHarbor\u{200e},Harbor\u{200e},20\n")
-    expect run_command("trips runs --recovery 5") == refusal("runs: line 2: {reason}")
-  })
-}
-
 const out_and_back =
   "trip,from,departs,to,arrives\na,Market,06:00,Harbor,06:30\nb,Harbor,06:45,Market,07:15\n"
 
 const both_ways = "from,to,minutes\nMarket,Harbor,10\nHarbor,Market,10\n"
 
-fn run_on(trips: Str, runs: Str, options: Str = "--recovery 5") -> CommandResult {
+fn write_and_run(trips: Str, runs: Str, options: Str = "--recovery 5") -> CommandResult {
   write_file("trips", trips)
   write_file("runs", runs)
   run_command("trips runs {options}")
@@ -140,7 +106,7 @@ test "a misspelled turning time is pointed out" with scenarios {
     """
 
   with_example(() => {
-    expect run_on(out_and_back, "{both_ways}harbor,harbor,20\n") == one_bus_report([ignored])
+    expect write_and_run(out_and_back, "{both_ways}harbor,harbor,20\n") == one_bus_report([ignored])
   })
 }
 
@@ -172,7 +138,7 @@ test "one that's spelled right applies, with no warning" with scenarios {
     """
 
   with_example(() => {
-    expect run_on(out_and_back, "{both_ways}Harbor,Harbor,20\n") == CommandResult { stdout }
+    expect write_and_run(out_and_back, "{both_ways}Harbor,Harbor,20\n") == CommandResult { stdout }
   })
 }
 
@@ -195,7 +161,7 @@ test "each unused stop is listed once, in the file's order, with from before to"
     """
 
   with_example(() => {
-    expect run_on(out_and_back, runs) == one_bus_report([ignored])
+    expect write_and_run(out_and_back, runs) == one_bus_report([ignored])
   })
 }
 
@@ -210,14 +176,14 @@ test "ignored runs come after the warning about missing ones" with scenarios {
     """
 
   with_example(() => {
-    expect run_on(out_and_back, runs, "--recovery 5 --old-days")
+    expect write_and_run(out_and_back, runs, "--recovery 5 --old-days")
       == one_bus_report([warnings], shows_old_days: true)
   })
 }
 
 test "a timetable with no trips gets one line, though every run is ignored" with scenarios {
   with_example(() => {
-    expect run_on("trip,from,departs,to,arrives\n", both_ways)
+    expect write_and_run("trip,from,departs,to,arrives\n", both_ways)
       == CommandResult { stdout: "The timetable has no trips, so it needs no buses.\n" }
   })
 }
@@ -225,14 +191,7 @@ test "a timetable with no trips gets one line, though every run is ignored" with
 test "spaces around a column's name are dropped, in both files" with scenarios {
   runs = " from , to , minutes , , \nMarket,Harbor,10,,\nHarbor,Market,10,,\n"
   with_example(() => {
-    expect run_on(out_and_back.replace(",", ", "), runs) == one_bus_report([])
-  })
-}
-
-test "spaces don't set two columns' names apart" with scenarios {
-  trips = "trip,from,departs,to,arrives, from\na,Market,06:00,Harbor,06:30,Zoo\n"
-  with_example(() => {
-    expect run_on(trips, both_ways) == refusal("trips: line 1: two columns have the same name")
+    expect write_and_run(out_and_back.replace(",", ", "), runs) == one_bus_report([])
   })
 }
 
@@ -338,7 +297,8 @@ test "a short pull-in is worth an empty run, and buses are numbered as they leav
     """
 
   with_example(() => {
-    expect run_on(trips, runs, "--recovery 5 --depot Yard --old-days") == CommandResult { stdout }
+    expect write_and_run(trips, runs, "--recovery 5 --depot Yard --old-days")
+      == CommandResult { stdout }
   })
 }
 
@@ -400,7 +360,7 @@ test "a bus visits the depot if it has no direct run, and time to turn round the
     """
 
   with_example(() => {
-    expect run_on(trips, runs, "--recovery 5 --depot Yard") == CommandResult { stdout }
+    expect write_and_run(trips, runs, "--recovery 5 --depot Yard") == CommandResult { stdout }
   })
 }
 
@@ -454,55 +414,26 @@ test "a bus visits if that's shorter than going directly, but not if it's as lon
     """
 
   with_example(() => {
-    expect run_on(trips, runs, "--recovery 5 --depot Yard") == CommandResult { stdout }
+    expect write_and_run(trips, runs, "--recovery 5 --depot Yard") == CommandResult { stdout }
   })
 }
 
 const yard_runs = "Yard,Market,10\nMarket,Yard,12\nYard,Harbor,20\nHarbor,Yard,25\n"
 
-test "a depot that's missing a run is refused" with scenarios {
+test "spaces around the depot's name are dropped" with scenarios {
   with_example(() => {
-    runs = "from,to,minutes\nYard,Market,10\nMarket,Yard,12\nYard,Harbor,20\n"
-      + "Market,Harbor,15\nHarbor,Market,15\n"
-    expect run_on(out_and_back, runs, "--recovery 5 --depot Yard")
-      == refusal("runs: 1 empty run is missing to or from the depot, such as Harbor to Yard")
-
-    // Each is counted once, however many trips need it.
-    trips = "{out_and_back}c,Market,08:00,Harbor,08:30\n"
-    expect run_on(trips, both_ways + yard_runs, "--recovery 5 --depot yard")
-      == refusal("runs: 4 empty runs are missing to or from the depot, such as yard to Market")
-  })
-}
-
-test "a depot is named like any stop, and only once" with scenarios {
-  with_example(() => {
-    plain = run_on(out_and_back, both_ways + yard_runs, "--recovery 5 --depot Yard")
+    plain = write_and_run(out_and_back, both_ways + yard_runs, "--recovery 5 --depot Yard")
     expect plain.exit_code == 0 and run_command("trips runs --recovery 5 --depot ' Yard '") == plain
-
-    for name in ["", " ", "\u{a0}\u{200e}"] {
-      expect run_command("trips runs --recovery 5 --depot '{name}'") == refusal("--depot is blank")
-    }
-
-    for again in ["--depot Yard", "--depot=Market"] {
-      expect run_command("trips runs {again} --recovery 5 --depot Yard")
-        == refusal("--depot is given twice, but there can only be one (see --help)")
-    }
 
     // Another option may be repeated, and a file may have an option's name.
     write_file("--depot", both_ways + yard_runs)
     expect run_command("--recovery 9 --recovery 5 --depot=Yard -- trips --depot") == plain
-
-    expect run_command("trips runs --recovery 5 --depot Market\u{200e}")
-      == refusal("--depot looks like a stop in the trips file, but its characters differ")
-    expect run_command("trips runs --recovery 5 --depot Yard\u{200e}") == refusal(
-      "runs: line 4: the name under from looks like an earlier one, but its characters differ"
-    )
   })
 }
 
 test "a timetable with no trips keeps its one line, even with a depot" with scenarios {
   with_example(() => {
-    expect run_on("trip,from,departs,to,arrives\n", both_ways, "--recovery 5 --depot Yard")
+    expect write_and_run("trip,from,departs,to,arrives\n", both_ways, "--recovery 5 --depot Yard")
       == CommandResult { stdout: "The timetable has no trips, so it needs no buses.\n" }
   })
 }
@@ -512,7 +443,7 @@ test "the longest pull-outs and pull-ins don't overflow" with scenarios {
     + "Yard,Harbor,0\nHarbor,Yard,0\n"
 
   with_example(() => {
-    printed = run_on(out_and_back, runs, "--recovery 5 --depot Yard").stdout
+    printed = write_and_run(out_and_back, runs, "--recovery 5 --depot Yard").stdout
     expect printed.contains("New: rematched and trimmed      1     8589934590\n")
     expect printed.contains("  1  pull-out  -71582782:15  Yard    06:00        Market\n")
     expect printed.contains("  1  pull-in   07:20         Market  71582795:35  Yard\n")
@@ -581,7 +512,7 @@ test "a bus visits rather than wait too long, unless it has no time to" with sce
     """
 
   with_example(() => {
-    expect run_on(trips, runs, "--recovery 5 --depot Yard --longest-wait 30")
+    expect write_and_run(trips, runs, "--recovery 5 --depot Yard --longest-wait 30")
       == CommandResult { stdout }
   })
 }
@@ -661,7 +592,7 @@ test "the new plan spares a bus a long wait by giving it an earlier trip" with s
     """
 
   with_example(() => {
-    expect run_on(trips, runs, "--recovery 5 --depot Yard --longest-wait 45 --old-days")
+    expect write_and_run(trips, runs, "--recovery 5 --depot Yard --longest-wait 45 --old-days")
       == CommandResult { stdout }
   })
 }
@@ -720,48 +651,29 @@ test "trips may use the depot, and a bus may leave it before midnight" with scen
     """
 
   with_example(() => {
-    expect run_on(trips, runs, "--recovery 5 --depot Market --longest-wait 1")
+    expect write_and_run(trips, runs, "--recovery 5 --depot Market --longest-wait 1")
       == CommandResult { stdout }
   })
 }
 
-test "a longest wait needs a depot, and has the range of the recovery" with scenarios {
+test "a longest wait has the range of the recovery" with scenarios {
   trips = "trip,from,departs,to,arrives\na,Market,06:00,Harbor,06:30\n"
   runs = "from,to,minutes\n{yard_runs}Market,Harbor,15\nHarbor,Market,15\n"
   with_example(() => {
-    expect run_on(trips, runs, "--recovery 5 --longest-wait 30")
-      == refusal("--longest-wait needs --depot (see --help)")
-
+    _ = write_and_run(trips, runs)
     command = "trips runs --recovery 5 --depot Yard --longest-wait"
     for (given, shown) in [("0", "0"), ("4294967295", "4,294,967,295")] {
       expect run_command("{command} {given}").stdout.contains("\nLongest wait: {shown} minutes\n\n")
     }
-
-    for given in ["-1", "4294967296"] {
-      expect run_command("{command} {given}")
-        == refusal("--longest-wait must be 0 to 4294967295 (see --help)")
-    }
   })
 }
 
-test "rounding needs a depot, and a whole number from 1 to 60" with scenarios {
+test "rounding may be to the hour" with scenarios {
   trips = "trip,from,departs,to,arrives\na,Market,06:03,Harbor,06:31\n"
   runs = "from,to,minutes\n{yard_runs}Market,Harbor,15\nHarbor,Market,15\n"
   with_example(() => {
-    expect run_on(trips, runs, "--recovery 5 --round-pull-outs 5")
-      == refusal("--round-pull-outs needs --depot (see --help)")
-
+    _ = write_and_run(trips, runs)
     command = "trips runs --recovery 5 --depot Yard --round-pull-outs"
-    for given in ["0", "61", "-5", "4294967296", "99999999999999999999", "-99999999999999999999"] {
-      expect run_command("{command} {given}")
-        == refusal("--round-pull-outs must be 1 to 60 (see --help)")
-    }
-
-    for given in ["2.5", "five", "''"] {
-      expect run_command("{command} {given}")
-        == refusal("--round-pull-outs has to be an integer (see --help)")
-    }
-
     hourly = run_command("{command} 60")
     expect hourly.stdout.contains("\nDepot: Yard\nPull-out rounding: 60 minutes\n\n")
     expect hourly.stdout.contains("  1  pull-out  05:00  Yard    05:10  Market\n")
@@ -838,7 +750,7 @@ test "pull-outs are rounded in both plans" with scenarios {
     """
 
   with_example(() => {
-    expect run_on(trips, runs, "--recovery 5 --depot Yard --round-pull-outs 5 --old-days")
+    expect write_and_run(trips, runs, "--recovery 5 --depot Yard --round-pull-outs 5 --old-days")
       == CommandResult { stdout }
   })
 }
@@ -894,8 +806,11 @@ test "a pull-out after a visit is rounded too" with scenarios {
     """
 
   with_example(() => {
-    expect run_on(trips, runs, "--recovery 5 --depot Yard --longest-wait 45 --round-pull-outs 10")
-      == CommandResult { stdout }
+    expect write_and_run(
+      trips,
+      runs,
+      "--recovery 5 --depot Yard --longest-wait 45 --round-pull-outs 10",
+    ) == CommandResult { stdout }
   })
 }
 
@@ -965,7 +880,7 @@ test "rounded times that tie go by the file's order, but not in the old plan" wi
     """
 
   with_example(() => {
-    expect run_on(trips, runs, "--recovery 5 --depot Yard --round-pull-outs 10 --old-days")
+    expect write_and_run(trips, runs, "--recovery 5 --depot Yard --round-pull-outs 10 --old-days")
       == CommandResult { stdout }
   })
 }
@@ -1019,8 +934,11 @@ test "rounding counts from 00:00, before the service day and past 24:00" with sc
     """
 
   with_example(() => {
-    expect run_on(trips, runs, "--recovery 5 --depot Yard --longest-wait 60 --round-pull-outs 25")
-      == CommandResult { stdout }
+    expect write_and_run(
+      trips,
+      runs,
+      "--recovery 5 --depot Yard --longest-wait 60 --round-pull-outs 25",
+    ) == CommandResult { stdout }
   })
 }
 
@@ -1069,7 +987,7 @@ test "a trip from the depot keeps its pull-out, but a free run is rounded" with 
     """
 
   with_example(() => {
-    expect run_on(trips, runs, "--recovery 5 --depot Market --round-pull-outs 60")
+    expect write_and_run(trips, runs, "--recovery 5 --depot Market --round-pull-outs 60")
       == CommandResult { stdout }
   })
 }
@@ -1118,41 +1036,9 @@ test "rounding to 1 minute changes only the heading" with scenarios {
     """
 
   with_example(() => {
-    expect run_on(trips, runs, "--recovery 5 --depot Yard --round-pull-outs 1")
+    expect write_and_run(trips, runs, "--recovery 5 --depot Yard --round-pull-outs 1")
       == CommandResult { stdout }
   })
-}
-
-fn line_break_in(file: Str, line: Int) -> CommandResult {
-  refusal("{file}: line {line}: a cell can't have a line break: remove it, or any stray quote")
-}
-
-const no_runs = "from,to,minutes\n"
-
-test "ditto marks beside a note of two lines don't lose a trip" with scenarios {
-  trips = """
-    trip,from,departs,to,arrives,days,note
-    a,Market,06:00,Harbor,06:30,Mon-Fri,
-    b,Market,06:10,Harbor,06:40,",
-    c,Market,06:20,Harbor,06:50,","low floor
-    ramp"
-
-    """
-
-  with_example(() => { expect run_on(trips, no_runs) == line_break_in("trips", 3) })
-}
-
-test "ditto marks around a short row don't lose a turning time" with scenarios {
-  runs = "from,to,minutes,note\nMarket,Harbor,15,\"\nHarbor,Harbor,20\nHarbor,Market,15,\"\n"
-  with_example(() => {
-    expect run_on(out_and_back, runs) == line_break_in("runs", 2)
-  })
-}
-
-test "a note of two lines is refused for its line break, whatever its commas" with scenarios {
-  note = each("low floor\nramp", "Calls at\nMill, Church, School, Park, Station, Pier")
-  trips = "trip,from,departs,to,arrives,note\na,Market,06:00,Harbor,06:30,\"{note}\"\n"
-  with_example(() => { expect run_on(trips, no_runs) == line_break_in("trips", 2) })
 }
 
 test "blank lines, and quoted commas and quotes within a line, are read" with scenarios {
@@ -1188,7 +1074,9 @@ test "blank lines, and quoted commas and quotes within a line, are read" with sc
 
     """
 
-  with_example(() => { expect run_on(trips, runs) == CommandResult { stdout } })
+  with_example(() => {
+    expect write_and_run(trips, runs) == CommandResult { stdout }
+  })
 }
 
 test "trips that share no stop are chained by way of the depot" with scenarios {
@@ -1269,54 +1157,7 @@ test "trips that share no stop are chained by way of the depot" with scenarios {
     """
 
   with_example(() => {
-    expect run_on(trips, runs, "--recovery 5 --depot Yard --old-days") == CommandResult { stdout }
-  })
-}
-
-fn ditto_in(file: Str, line: Int, column: Str) -> CommandResult {
-  refusal("{file}: line {line}: under {column}, write the stop's name instead of a ditto mark")
-}
-
-test "ditto marks that a spreadsheet saved don't become a stop" with scenarios {
-  trips = "trip,from,departs,to,arrives\na,Market,06:00,Harbor,06:30\n"
-    + "b,Market,06:10,\"\"\"\",06:40\nc,Airport,06:50,Zoo,07:20\nd,\"\"\"\",07:00,Zoo,07:30\n"
-
-  with_example(() => { expect run_on(trips, no_runs) == ditto_in("trips", 3, "to") })
-}
-
-test "nor does one in the empty runs" with scenarios {
-  runs = "from,to,minutes\nHarbor,Market,15\n \u{201d} ,Harbor,20\n"
-  with_example(() => {
-    expect run_on(out_and_back, runs) == ditto_in("runs", 3, "from")
-  })
-}
-
-test "nor one that's given as the depot" with scenarios {
-  with_example(() => {
-    expect run_on(out_and_back, both_ways, "--recovery 5 --depot '\"'")
-      == refusal("for --depot, write the stop's name instead of a ditto mark")
-  })
-}
-
-test "Harbor and harbor aren't planned as two places" with scenarios {
-  trips = """
-    trip,from,departs,to,arrives
-    a,Market,06:00,harbor,06:30
-    b,harbor,06:45,Market,07:15
-    c,Market,09:00,Harbor,09:30
-
-    """
-
-  with_example(() => {
-    expect run_on(trips, "from,to,minutes\nHarbor,Harbor,20\n")
-      == refusal("trips: line 4: the stops harbor and Harbor read alike but for their capitals")
-  })
-}
-
-test "nor are \u{c9}glise and \u{e9}glise" with scenarios {
-  trips = "trip,from,departs,to,arrives\na,\u{c9}glise,06:00,\u{e9}glise,06:30\n"
-  reason = "the stops \"\u{c9}glise\" and \"\u{e9}glise\" read alike but for their capitals"
-  with_example(() => {
-    expect run_on(trips, no_runs) == refusal("trips: line 2: {reason}")
+    expect write_and_run(trips, runs, "--recovery 5 --depot Yard --old-days")
+      == CommandResult { stdout }
   })
 }
