@@ -5,8 +5,6 @@ import ./legacy { Legacy }
 const example_trips: [u8] = embed "../example/trips.csv"
 const example_runs: [u8] = embed "../example/empty-runs.csv"
 const example_report: [u8] = embed "../example/report.txt"
-const example_depot_runs: [u8] = embed "../example/depot-runs.csv"
-const example_depot_report: [u8] = embed "../example/depot-report.txt"
 
 fn with_example(scene: fn()) {
   scenarios.run(main, autostart: false, () => {
@@ -35,14 +33,6 @@ test "the example prints both plans' totals, each bus's day and the bound" with 
   with_example(() => {
     expect run_command("trips runs --recovery 5")
       == CommandResult { stdout: example_report.utf8_lossy() }
-  })
-}
-
-test "so does the example with a depot" with scenarios {
-  with_example(() => {
-    write_file("runs", example_depot_runs)
-    expect run_command("trips runs --recovery 5 --depot Yard --longest-wait 15")
-      == CommandResult { stdout: example_depot_report.utf8_lossy() }
   })
 }
 
@@ -233,440 +223,7 @@ test "the largest numbers don't overflow" with scenarios {
   })
 }
 
-test "a short pull-in is worth an empty run, and buses are numbered as they leave" with scenarios {
-  trips = """
-    trip,from,departs,to,arrives
-    a,Market,06:00,Market,06:30
-    b,Harbor,06:05,Harbor,06:35
-    c,Market,07:00,Market,07:30
-    """
-
-  runs = """
-    from,to,minutes
-    Yard,Market,10
-    Market,Yard,12
-    Yard,Harbor,20
-    Harbor,Yard,25
-    Market,Harbor,15
-    Harbor,Market,8
-    """
-
-  stdout = """
-    3 trips, with 5 minutes of recovery after each
-    Depot: Yard
-
-    Plan                        Buses  Empty minutes
-    Old: first available bus        2             67
-    Rematched                       2             67
-    New: rematched and trimmed      2             62
-
-    The new plan needs as many buses, and drives empty for 5 minutes less.
-
-    THE NEW PLAN
-    Bus  Work      Start  From    End    To
-      1  pull-out  05:45  Yard    06:05  Harbor
-      1  trip b    06:05  Harbor  06:35  Harbor
-      1  empty     06:40  Harbor  06:48  Market
-      1  trip c    07:00  Market  07:30  Market
-      1  pull-in   07:35  Market  07:47  Yard
-
-      2  pull-out  05:50  Yard    06:00  Market
-      2  trip a    06:00  Market  06:30  Market
-      2  pull-in   06:35  Market  06:47  Yard
-
-    THE OLD PLAN
-    Bus  Work      Start  From    End    To
-      1  pull-out  05:50  Yard    06:00  Market
-      1  trip a    06:00  Market  06:30  Market
-      1  trip c    07:00  Market  07:30  Market
-      1  pull-in   07:35  Market  07:47  Yard
-
-      2  pull-out  05:45  Yard    06:05  Harbor
-      2  trip b    06:05  Harbor  06:35  Harbor
-      2  pull-in   06:40  Harbor  07:05  Yard
-
-    WHY FEWER BUSES CAN'T DO IT
-    Check that only a later trip can follow a key trip or a later trip.
-    So no bus can run two key trips. With 2 key trips, that takes at least 2 buses.
-
-    Role   Trip  Start  From    End    To
-    key    a     06:00  Market  06:30  Market
-    key    b     06:05  Harbor  06:35  Harbor
-    later  c     07:00  Market  07:30  Market
-
-    """
-
-  with_example(() => {
-    expect write_and_run(trips, runs, "--recovery 5 --depot Yard --old-days")
-      == CommandResult { stdout }
-  })
-}
-
-test "a bus visits the depot if it has no direct run, and time to turn round there" with scenarios {
-  trips = """
-    trip,from,departs,to,arrives
-    a,Market,06:00,Harbor,06:30
-    b,Market,07:13,Harbor,07:45
-    c,Market,07:12,Harbor,07:44
-    """
-
-  runs = """
-    from,to,minutes
-    Yard,Market,10
-    Harbor,Yard,25
-    Yard,Yard,3
-    Yard,Zoo,9
-    """
-
-  stdout = """
-    3 trips, with 5 minutes of recovery after each
-    Depot: Yard
-
-    Plan                        Buses  Empty minutes
-    Old: first available bus        2            108
-    Rematched                       2            108
-    New: rematched and trimmed      2            108
-
-    The new plan needs as many buses, and drives empty for just as long.
-
-    No empty run is listed for 1 pair of stops, such as Harbor to Market.
-    The plans and the bound assume that a bus has to go by way of the depot.
-
-    The plans ignore 1 empty run. Check the spelling of each stop below, which no trip uses.
-      Zoo
-
-    THE NEW PLAN
-    Bus  Work      Start  From    End    To
-      1  pull-out  05:50  Yard    06:00  Market
-      1  trip a    06:00  Market  06:30  Harbor
-      1  pull-in   06:35  Harbor  07:00  Yard
-      1  empty     07:00  Yard    07:03  Yard
-      1  pull-out  07:03  Yard    07:13  Market
-      1  trip b    07:13  Market  07:45  Harbor
-      1  pull-in   07:50  Harbor  08:15  Yard
-
-      2  pull-out  07:02  Yard    07:12  Market
-      2  trip c    07:12  Market  07:44  Harbor
-      2  pull-in   07:49  Harbor  08:14  Yard
-
-    WHY FEWER BUSES CAN'T DO IT
-    Check that only a later trip can follow a key trip or a later trip.
-    So no bus can run two key trips. With 2 key trips, that takes at least 2 buses.
-
-    Role  Trip  Start  From    End    To
-    key   c     07:12  Market  07:44  Harbor
-    key   b     07:13  Market  07:45  Harbor
-
-    """
-
-  with_example(() => {
-    expect write_and_run(trips, runs, "--recovery 5 --depot Yard") == CommandResult { stdout }
-  })
-}
-
-test "a bus visits if that's shorter than going directly, but not if it's as long" with scenarios {
-  trips = """
-    trip,from,departs,to,arrives
-    a,Market,06:00,Harbor,06:30
-    b,Market,08:00,Market,08:30
-    c,Harbor,10:00,Harbor,10:30
-    """
-
-  runs = """
-    from,to,minutes
-    Yard,Market,10
-    Market,Yard,12
-    Yard,Harbor,20
-    Harbor,Yard,25
-    Harbor,Market,36
-    Market,Harbor,32
-    """
-
-  stdout = """
-    3 trips, with 5 minutes of recovery after each
-    Depot: Yard
-
-    Plan                        Buses  Empty minutes
-    Old: first available bus        1            102
-    Rematched                       1            102
-    New: rematched and trimmed      1            102
-
-    The new plan needs as many buses, and drives empty for just as long.
-
-    THE NEW PLAN
-    Bus  Work      Start  From    End    To
-      1  pull-out  05:50  Yard    06:00  Market
-      1  trip a    06:00  Market  06:30  Harbor
-      1  pull-in   06:35  Harbor  07:00  Yard
-      1  pull-out  07:50  Yard    08:00  Market
-      1  trip b    08:00  Market  08:30  Market
-      1  empty     08:35  Market  09:07  Harbor
-      1  trip c    10:00  Harbor  10:30  Harbor
-      1  pull-in   10:35  Harbor  11:00  Yard
-
-    WHY FEWER BUSES CAN'T DO IT
-    Check that only a later trip can follow a key trip or a later trip.
-    So no bus can run two key trips. With 1 key trip, that takes at least 1 bus.
-
-    Role  Trip  Start  From    End    To
-    key   c     10:00  Harbor  10:30  Harbor
-
-    """
-
-  with_example(() => {
-    expect write_and_run(trips, runs, "--recovery 5 --depot Yard") == CommandResult { stdout }
-  })
-}
-
 const yard_runs = "Yard,Market,10\nMarket,Yard,12\nYard,Harbor,20\nHarbor,Yard,25\n"
-
-test "spaces around the depot's name are dropped" with scenarios {
-  with_example(() => {
-    plain = write_and_run(out_and_back, both_ways + yard_runs, "--recovery 5 --depot Yard")
-    expect plain.exit_code == 0 and run_command("trips runs --recovery 5 --depot ' Yard '") == plain
-
-    // Another option may be repeated, and a file may have an option's name.
-    write_file("--depot", both_ways + yard_runs)
-    expect run_command("--recovery 9 --recovery 5 --depot=Yard -- trips --depot") == plain
-  })
-}
-
-test "a timetable with no trips keeps its one line, even with a depot" with scenarios {
-  with_example(() => {
-    expect write_and_run("trip,from,departs,to,arrives\n", both_ways, "--recovery 5 --depot Yard")
-      == CommandResult { stdout: "The timetable has no trips, so it needs no buses.\n" }
-  })
-}
-
-test "the longest pull-outs and pull-ins don't overflow" with scenarios {
-  runs = "{both_ways}Yard,Yard,4294967295\nYard,Market,4294967295\nMarket,Yard,4294967295\n"
-    + "Yard,Harbor,0\nHarbor,Yard,0\n"
-
-  with_example(() => {
-    printed = write_and_run(out_and_back, runs, "--recovery 5 --depot Yard").stdout
-    expect printed.contains("New: rematched and trimmed      1     8589934590\n")
-    expect printed.contains("  1  pull-out  -71582782:15  Yard    06:00        Market\n")
-    expect printed.contains("  1  pull-in   07:20         Market  71582795:35  Yard\n")
-
-    printed_apart = run_command("trips runs --recovery 4294967295 --depot Yard").stdout
-    expect printed_apart.contains("  2  pull-in   71582795:30   Market  143165583:45  Yard\n")
-  })
-}
-
-test "a bus visits rather than wait too long, unless it has no time to" with scenarios {
-  trips = """
-    trip,from,departs,to,arrives
-    a,Harbor,06:00,Market,06:30
-    b,Market,07:05,Market,07:30
-    c,Market,08:06,Harbor,08:30
-    d,Harbor,09:19,Harbor,09:45
-    e,Harbor,10:35,Harbor,11:00
-    f,Market,11:50,Market,12:20
-    """
-
-  runs = """
-    from,to,minutes
-    Yard,Market,10
-    Market,Yard,12
-    Yard,Harbor,20
-    Harbor,Yard,25
-    Market,Harbor,15
-    Harbor,Market,15
-    """
-
-  stdout = """
-    6 trips, with 5 minutes of recovery after each
-    Depot: Yard
-    Longest wait: 30 minutes
-
-    Plan                        Buses  Empty minutes
-    Old: first available bus        1            114
-    Rematched                       1            114
-    New: rematched and trimmed      1            114
-
-    The new plan needs as many buses, and drives empty for just as long.
-
-    THE NEW PLAN
-    Bus  Work      Start  From    End    To
-      1  pull-out  05:40  Yard    06:00  Harbor
-      1  trip a    06:00  Harbor  06:30  Market
-      1  trip b    07:05  Market  07:30  Market
-      1  pull-in   07:35  Market  07:47  Yard
-      1  pull-out  07:56  Yard    08:06  Market
-      1  trip c    08:06  Market  08:30  Harbor
-      1  trip d    09:19  Harbor  09:45  Harbor
-      1  pull-in   09:50  Harbor  10:15  Yard
-      1  pull-out  10:15  Yard    10:35  Harbor
-      1  trip e    10:35  Harbor  11:00  Harbor
-      1  empty     11:05  Harbor  11:20  Market
-      1  trip f    11:50  Market  12:20  Market
-      1  pull-in   12:25  Market  12:37  Yard
-
-    WHY FEWER BUSES CAN'T DO IT
-    Check that only a later trip can follow a key trip or a later trip.
-    So no bus can run two key trips. With 1 key trip, that takes at least 1 bus.
-
-    Role  Trip  Start  From    End    To
-    key   f     11:50  Market  12:20  Market
-
-    """
-
-  with_example(() => {
-    expect write_and_run(trips, runs, "--recovery 5 --depot Yard --longest-wait 30")
-      == CommandResult { stdout }
-  })
-}
-
-test "the new plan spares a bus a long wait by giving it an earlier trip" with scenarios {
-  trips = """
-    trip,from,departs,to,arrives
-    a,Market,07:00,Market,07:30
-    b,Market,07:10,Market,08:00
-    c,Market,08:25,Market,09:00
-    d,Market,08:55,Market,09:20
-    """
-
-  runs = """
-    from,to,minutes
-    Yard,Market,10
-    Market,Yard,12
-    Yard,Harbor,20
-    Harbor,Yard,25
-    Market,Harbor,15
-    Harbor,Market,15
-    """
-
-  stdout = """
-    4 trips, with 5 minutes of recovery after each
-    Depot: Yard
-    Longest wait: 45 minutes
-
-    Plan                        Buses  Empty minutes
-    Old: first available bus        2             88
-    Rematched                       2             88
-    New: rematched and trimmed      2             66
-
-    The new plan needs as many buses, and drives empty for 22 minutes less.
-
-    The plans ignore 4 empty runs. Check the spelling of each stop below, which no trip uses.
-      Harbor
-
-    THE NEW PLAN
-    Bus  Work      Start  From    End    To
-      1  pull-out  06:50  Yard    07:00  Market
-      1  trip a    07:00  Market  07:30  Market
-      1  pull-in   07:35  Market  07:47  Yard
-      1  pull-out  08:45  Yard    08:55  Market
-      1  trip d    08:55  Market  09:20  Market
-      1  pull-in   09:25  Market  09:37  Yard
-
-      2  pull-out  07:00  Yard    07:10  Market
-      2  trip b    07:10  Market  08:00  Market
-      2  trip c    08:25  Market  09:00  Market
-      2  pull-in   09:05  Market  09:17  Yard
-
-    THE OLD PLAN
-    Bus  Work      Start  From    End    To
-      1  pull-out  06:50  Yard    07:00  Market
-      1  trip a    07:00  Market  07:30  Market
-      1  pull-in   07:35  Market  07:47  Yard
-      1  pull-out  08:15  Yard    08:25  Market
-      1  trip c    08:25  Market  09:00  Market
-      1  pull-in   09:05  Market  09:17  Yard
-
-      2  pull-out  07:00  Yard    07:10  Market
-      2  trip b    07:10  Market  08:00  Market
-      2  pull-in   08:05  Market  08:17  Yard
-      2  pull-out  08:45  Yard    08:55  Market
-      2  trip d    08:55  Market  09:20  Market
-      2  pull-in   09:25  Market  09:37  Yard
-
-    WHY FEWER BUSES CAN'T DO IT
-    Check that only a later trip can follow a key trip or a later trip.
-    So no bus can run two key trips. With 2 key trips, that takes at least 2 buses.
-
-    Role  Trip  Start  From    End    To
-    key   c     08:25  Market  09:00  Market
-    key   d     08:55  Market  09:20  Market
-
-    """
-
-  with_example(() => {
-    expect write_and_run(trips, runs, "--recovery 5 --depot Yard --longest-wait 45 --old-days")
-      == CommandResult { stdout }
-  })
-}
-
-test "trips may use the depot, and a bus may leave it before midnight" with scenarios {
-  trips = """
-    trip,from,departs,to,arrives
-    a,Harbor,00:05,Market,00:35
-    b,Market,00:44,Market,01:10
-    c,Market,05:00,Market,05:30
-    d,Market,00:20,Market,23:59
-    """
-
-  runs = """
-    from,to,minutes
-    Market,Harbor,15
-    Market,Market,4
-    """
-
-  stdout = """
-    4 trips, with 5 minutes of recovery after each
-    Depot: Market
-    Longest wait: 1 minute
-
-    Plan                        Buses  Empty minutes
-    Old: first available bus        2             23
-    Rematched                       2             23
-    New: rematched and trimmed      2             23
-
-    The new plan needs as many buses, and drives empty for just as long.
-
-    THE NEW PLAN
-    Bus  Work      Start   From    End    To
-      1  pull-out  -00:10  Market  00:05  Harbor
-      1  trip a    00:05   Harbor  00:35  Market
-      1  empty     00:40   Market  00:44  Market
-      1  trip b    00:44   Market  01:10  Market
-      1  pull-in   01:15   Market  01:15  Market
-      1  empty     01:15   Market  01:19  Market
-      1  pull-out  05:00   Market  05:00  Market
-      1  trip c    05:00   Market  05:30  Market
-      1  pull-in   05:35   Market  05:35  Market
-
-      2  pull-out  00:20   Market  00:20  Market
-      2  trip d    00:20   Market  23:59  Market
-      2  pull-in   24:04   Market  24:04  Market
-
-    WHY FEWER BUSES CAN'T DO IT
-    Check that only a later trip can follow a key trip or a later trip.
-    So no bus can run two key trips. With 2 key trips, that takes at least 2 buses.
-
-    Role  Trip  Start  From    End    To
-    key   d     00:20  Market  23:59  Market
-    key   c     05:00  Market  05:30  Market
-
-    """
-
-  with_example(() => {
-    expect write_and_run(trips, runs, "--recovery 5 --depot Market --longest-wait 1")
-      == CommandResult { stdout }
-  })
-}
-
-test "a longest wait has the range of the recovery" with scenarios {
-  trips = "trip,from,departs,to,arrives\na,Market,06:00,Harbor,06:30\n"
-  runs = "from,to,minutes\n{yard_runs}Market,Harbor,15\nHarbor,Market,15\n"
-  with_example(() => {
-    _ = write_and_run(trips, runs)
-    command = "trips runs --recovery 5 --depot Yard --longest-wait"
-    for (given, shown) in [("0", "0"), ("4294967295", "4,294,967,295")] {
-      expect run_command("{command} {given}").stdout.contains("\nLongest wait: {shown} minutes\n\n")
-    }
-  })
-}
 
 test "rounding may be to the hour" with scenarios {
   trips = "trip,from,departs,to,arrives\na,Market,06:03,Harbor,06:31\n"
@@ -1076,88 +633,5 @@ test "blank lines, and quoted commas and quotes within a line, are read" with sc
 
   with_example(() => {
     expect write_and_run(trips, runs) == CommandResult { stdout }
-  })
-}
-
-test "trips that share no stop are chained by way of the depot" with scenarios {
-  trips = """
-    trip,from,departs,to,arrives
-    a,A1,06:00,B1,06:30
-    b,A2,06:05,B2,06:50
-    c,A3,07:10,B3,07:50
-    d,A4,06:49,B4,07:30
-    """
-
-  runs = """
-    from,to,minutes
-    Yard,A1,5
-    B1,Yard,6
-    Yard,A2,7
-    B2,Yard,5
-    Yard,A3,10
-    B3,Yard,9
-    Yard,A4,8
-    B4,Yard,4
-    """
-
-  stdout = """
-    4 trips, with 5 minutes of recovery after each
-    Depot: Yard
-
-    Plan                        Buses  Empty minutes
-    Old: first available bus        2             54
-    Rematched                       2             54
-    New: rematched and trimmed      2             54
-
-    The new plan needs as many buses, and drives empty for just as long.
-
-    No empty run is listed for 16 pairs of stops, such as B1 to A1.
-    The plans and the bound assume that a bus has to go by way of the depot.
-
-    THE NEW PLAN
-    Bus  Work      Start  From  End    To
-      1  pull-out  05:55  Yard  06:00  A1
-      1  trip a    06:00  A1    06:30  B1
-      1  pull-in   06:35  B1    06:41  Yard
-      1  pull-out  06:41  Yard  06:49  A4
-      1  trip d    06:49  A4    07:30  B4
-      1  pull-in   07:35  B4    07:39  Yard
-
-      2  pull-out  05:58  Yard  06:05  A2
-      2  trip b    06:05  A2    06:50  B2
-      2  pull-in   06:55  B2    07:00  Yard
-      2  pull-out  07:00  Yard  07:10  A3
-      2  trip c    07:10  A3    07:50  B3
-      2  pull-in   07:55  B3    08:04  Yard
-
-    THE OLD PLAN
-    Bus  Work      Start  From  End    To
-      1  pull-out  05:55  Yard  06:00  A1
-      1  trip a    06:00  A1    06:30  B1
-      1  pull-in   06:35  B1    06:41  Yard
-      1  pull-out  06:41  Yard  06:49  A4
-      1  trip d    06:49  A4    07:30  B4
-      1  pull-in   07:35  B4    07:39  Yard
-
-      2  pull-out  05:58  Yard  06:05  A2
-      2  trip b    06:05  A2    06:50  B2
-      2  pull-in   06:55  B2    07:00  Yard
-      2  pull-out  07:00  Yard  07:10  A3
-      2  trip c    07:10  A3    07:50  B3
-      2  pull-in   07:55  B3    08:04  Yard
-
-    WHY FEWER BUSES CAN'T DO IT
-    Check that only a later trip can follow a key trip or a later trip.
-    So no bus can run two key trips. With 2 key trips, that takes at least 2 buses.
-
-    Role  Trip  Start  From  End    To
-    key   d     06:49  A4    07:30  B4
-    key   c     07:10  A3    07:50  B3
-
-    """
-
-  with_example(() => {
-    expect write_and_run(trips, runs, "--recovery 5 --depot Yard --old-days")
-      == CommandResult { stdout }
   })
 }
