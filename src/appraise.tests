@@ -1,5 +1,4 @@
 import ./connections { Connections }
-import ./legacy { Legacy, Service }
 import ./model
 import ./rematch
 import ./samples
@@ -18,7 +17,7 @@ test "there's no valuation for two buses that pass each other empty" {
   expect not meets_a_floor(table, Plan { days: [[0, 2], [1, 3]] })
 }
 
-test "nor for a bus that drives further than an idle one would" {
+test "there's no valuation for a bus that drives further than an idle one would" {
   table = samples.written(
     ["a,W,6:00,X,6:30", "b,W,6:00,Y,6:30", "c,Z,7:00,W,7:30"],
     ["X,Z,10", "Y,Z,9"],
@@ -32,7 +31,6 @@ test "nor for a bus that drives further than an idle one would" {
 // Rematching gives the smallest fleet, but only sometimes the least empty driving.
 test "a plan has a valuation just when trying everything finds none better" (seed: u64) {
   table = samples.each_kind(seed, 8)
-  old_plan = Plan { days: Legacy.first_available(Service.of(table)) }
-  plan = rematch.minimize_fleet(table, Connections.find(table), old_plan).plan
+  plan = rematch.minimize_fleet(table, Connections.find(table), samples.old_plan(table)).plan
   expect meets_a_floor(table, plan) == (plan.empty_minutes(table) == model.best(table).1)
 }

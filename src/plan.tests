@@ -1,4 +1,3 @@
-import ./legacy { Legacy, Service }
 import ./samples
 
 test "workable plans pass, and their empty driving is added up" {
@@ -27,7 +26,7 @@ test "one more minute of recovery breaks a connection that had none to spare" {
 
 test "the old plan is workable" (seed: u64, trip_count: u8) {
   table = samples.each_kind(seed, trip_count)
-  expect Plan { days: Legacy.first_available(Service.of(table)) }.passes_check(table)
+  expect samples.old_plan(table).passes_check(table)
 }
 
 test "links are chained into days, in the order that they start" {

@@ -1,11 +1,9 @@
 import ./clock
-import ./legacy { Legacy, Service }
 import ./model
 import ./samples
 
 fn rematch(table: Timetable) -> Rematched {
-  old_plan = Plan { days: Legacy.first_available(Service.of(table)) }
-  minimize_fleet(table, Connections.find(table), old_plan)
+  minimize_fleet(table, Connections.find(table), samples.old_plan(table))
 }
 
 test "a swap saves the bus that the old plan wasted" {
@@ -23,7 +21,7 @@ test "a path can run through every bus" {
   }
 
   table = samples.written(trips.map(row => row[..]), runs.map(row => row[..]), 0)
-  expect Legacy.first_available(Service.of(table)).size == 51
+  expect samples.old_plan(table).fleet() == 51
   expect rematch(table).plan.fleet() == 50 and rematch(table).plan.empty_minutes(table) == 0
 }
 

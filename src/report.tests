@@ -1,5 +1,4 @@
 import ./samples
-import ./timetable { Depot }
 
 fn report(trips: [Str], empty_runs: [Str], unused_stops: [Text] = []) -> Text {
   ignored = IgnoredRuns { count: unused_stops.size, stops: unused_stops }
@@ -67,10 +66,9 @@ test "an unused stop is shown as the tables would show it" {
 
 // One trip starts at the depot, and the other at Y.
 fn report_with_depot(name: Str) -> Text {
-  var table =
-    samples.written(["a,D,6:00,X,6:30", "b,Y,7:00,X,7:30"], ["X,D,10", "D,D,2", "D,Y,7"], 5)
-  table.stops[0] = name
-  table.depot = Depot { stop: 0 }
+  trips = ["a,D,6:00,X,6:30", "b,Y,7:00,X,7:30"]
+  var table = samples.written(trips, ["X,D,10", "D,D,2", "D,Y,7"], 5, depot: "D")
+  table.stops = [name, "X", "Y"]
   render(Schedule.make(table), IgnoredRuns { count: 0, stops: [] }, shows_old_days: false)
 }
 

@@ -1,19 +1,20 @@
 import ./clock
 import ./samples
 import ./schedule { Schedule }
-import ./timetable { Depot, Minutes, Rounding }
+import ./timetable { Minutes, Rounding }
 
 // When a bus leaves, rounded to 5 minutes, if it's `back` in the depot at that time between its two
 // trips. Unrounded, it would leave at 05:53 and 08:14.
 fn pull_outs(back: Str, turning: Minutes = 0, longest_wait: Minutes? = none) -> List<Text> {
-  var table = samples.written(
+  table = samples.written(
     ["a,X,6:03,Gate,{back}", "b,X,8:24,Yard,9:00"],
     ["Yard,X,10", "Gate,Yard,0", "Yard,Yard,{turning}"],
     recovery: 0,
+    depot: "Yard",
+    longest_wait: longest_wait,
   )
 
-  table.depot = Depot { stop: 2, longest_wait, rounding: 5 }
-  lines(table, Plan { days: [[0, 1]] })
+  lines(samples.with_rounding(table, 5), Plan { days: [[0, 1]] })
     .filter(line => line.work is :pull_out)
     .map(line => clock.format(line.span.start))
 }

@@ -1,36 +1,47 @@
-// Timetables that the tests share.
+// Timetables that the tests share, and their old plans.
 import random
+import ./input/depot_checks
 import ./input/runs_file
 import ./input/trips_file
+import ./legacy { Legacy, Service }
+import ./plan { Plan }
 import ./timetable { Depot, Minutes, Rounding, Stop, Timetable, Trip }
 
 // Reads the rows of the two files, without their headers.
-pub fn written(trips: [Str], empty_runs: [Str], recovery: Minutes) -> Timetable {
+pub fn written(
+  trips: [Str],
+  empty_runs: [Str],
+  recovery: Minutes,
+  depot: Str? = none,
+  longest_wait: Minutes? = none,
+) -> Timetable {
   var table = trips_file.read_trips("trip,from,departs,to,arrives\n{trips.join("\n")}", recovery)
+  if depot is some(name) {
+    table.depot = Depot { stop: depot_checks.depot_stop(name, edit table.stops), longest_wait }
+  }
+
   runs = runs_file.read_empty_runs("from,to,minutes\n{empty_runs.join("\n")}", table.stops)
   table.empty_runs = runs.applied
   table
 }
 
-// The old plan sends a's bus empty to run c, where b's is waiting. That leaves none for d.
-pub fn greedy_trap() -> Timetable {
-  written(
-    [
-      "a,Airport,6:00,Market,6:30",
-      "b,Airport,6:00,Harbor,6:30",
-      "c,Harbor,6:45,Airport,7:20",
-      "d,Market,6:50,Airport,7:20",
-    ],
-    ["Market,Harbor,10"],
-    recovery: 5,
-  )
+pub fn old_plan(table: Timetable) -> Plan {
+  Plan { days: Legacy.first_available(Service.of(table)) }
 }
+
+const airport_trips = [
+  "a,Airport,6:00,Market,6:30",
+  "b,Airport,6:00,Harbor,6:30",
+  "c,Harbor,6:45,Airport,7:20",
+  "d,Market,6:50,Airport,7:20",
+]
+
+// The old plan sends a's bus empty to run c, where b's is waiting. That leaves none for d.
+pub fn greedy_trap() -> Timetable { written(airport_trips, ["Market,Harbor,10"], recovery: 5) }
 
 // Harbor to Market is listed too, so the two buses can pass each other empty.
 pub fn crossing() -> Timetable {
-  var table = greedy_trap()
-  table.empty_runs[(2, 1)] = 10
-  table
+  written(airport_trips, ["Market,Harbor,10", "Harbor,Market,10"], recovery: 5)
 }
 
 // A crowded, unsorted timetable with many ties. Its empty runs may be missing, one-way, free, or

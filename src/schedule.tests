@@ -1,6 +1,6 @@
 import ./model
 import ./samples
-import ./timetable { Depot, Minutes, Rounding }
+import ./timetable { Minutes, Rounding }
 
 test "the new plan is the best that trying everything finds" (seed: u64) {
   table = samples.each_kind(seed, Size(seed % 9))
@@ -53,11 +53,8 @@ test "if the Go code hides only a shorter drive, the wasteful plan is refused" {
 
 // b can only follow a by way of the depot, which takes 20 minutes.
 fn one_visit(recovery: Minutes) -> Timetable {
-  var table = samples.written(["a,X,6:00,Y,6:30", "b,X,6:55,Y,7:30"], [], recovery)
-  table.stops.push("Yard")
-  table.depot = Depot { stop: 2 }
-  table.empty_runs = Map.of_pairs([((2, 0), 10), ((1, 2), 10)])
-  table
+  trips = ["a,X,6:00,Y,6:30", "b,X,6:55,Y,7:30"]
+  samples.written(trips, ["Yard,X,10", "Y,Yard,10"], recovery, depot: "Yard")
 }
 
 test "if the Go code hides a visit, the false bound is refused" {

@@ -1,5 +1,4 @@
 import ./samples
-import ./timetable { Depot }
 
 // Only one bus can run both trips, and it has to drive empty for 10 minutes.
 fn one_drive() -> Timetable {
@@ -25,11 +24,7 @@ test "a valuation that claims too much is refused" {
 }
 
 test "a bus gains the minutes of its pull-out and its pull-in, and no more" {
-  var table = samples.written(["a,W,6:00,X,6:30"], [], 5)
-  table.stops.push("Yard")
-  table.depot = Depot { stop: 2 }
-  table.empty_runs = Map.of_pairs([((2, 0), 7), ((1, 2), 9)])
-
+  table = samples.written(["a,W,6:00,X,6:30"], ["Yard,W,7", "X,Yard,9"], 5, depot: "Yard")
   valuation = valued(0, [(7, -9)])
   expect valuation.passes_check(table) and valuation.least_empty_minutes(1) == 16
   expect not valued(0, [(8, -9)]).passes_check(table)
@@ -37,10 +32,8 @@ test "a bus gains the minutes of its pull-out and its pull-in, and no more" {
 }
 
 test "with a longest wait, a visit's minutes don't excuse a gain over a shorter gap" {
-  var table = samples.written(["a,X,6:00,X,6:30", "b,X,6:35,X,7:00", "c,X,6:59,X,7:30"], [], 0)
-  table.stops.push("Yard")
-  table.depot = Depot { stop: 1, longest_wait: 5 }
-  table.empty_runs = Map.of_pairs([((1, 0), 4), ((0, 1), 4)])
+  trips = ["a,X,6:00,X,6:30", "b,X,6:35,X,7:00", "c,X,6:59,X,7:30"]
+  table = samples.written(trips, ["Yard,X,4", "X,Yard,4"], 0, depot: "Yard", longest_wait: 5)
 
   // After a, the bus would wait for b, and visit the depot before c.
   expect valued(9, [(0, 0), (0, 0), (8, 0)]).passes_check(table)
