@@ -6,11 +6,7 @@ test "the connections are exactly those that the spec's rule allows" (seed: u64)
   for first, trip in table.trips {
     var follows = List.filled(table.trips.size, false)
     for earliest in connections.earliest[first] {
-      var waiting: Size? = earliest
-      while waiting is some(second) {
-        follows[second] = true
-        waiting = connections.next_departure[second]
-      }
+      for second in connections.queue_from(earliest) { follows[second] = true }
     }
 
     for second in connections.pull_outs[connections.missed_pull_outs[first]..] {

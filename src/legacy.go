@@ -9,9 +9,6 @@ import (
 
 func FirstAvailable(service Service) [][]Int {
 	work := convert(service)
-	if len(work.roundTrips) == 0 {
-		return work.rules.FirstAvailable(work.trips)
-	}
 	return work.rules.FirstAvailableWith(work.trips, work.canVisit)
 }
 
@@ -57,17 +54,16 @@ func Accepts(service Service, days [][]Int) bool {
 
 // A Service in the old module's types.
 type timetable struct {
-	rules             dispatch.Rules
-	trips, roundTrips []dispatch.Trip
+	rules dispatch.Rules
+	trips []dispatch.Trip
+
+	// With no depot this is nil, which spares the old assignment a call for each bus that it tries.
+	canVisit func(first, second int) bool
 }
 
 func (work *timetable) canFollow(first, second int) bool {
-	return work.rules.CanFollow(work.trips[first], work.trips[second]) || work.canVisit(first, second)
-}
-
-func (work *timetable) canVisit(first, second int) bool {
-	return len(work.roundTrips) > 0 &&
-		work.rules.CanFollow(work.roundTrips[first], work.roundTrips[second])
+	return work.rules.CanFollow(work.trips[first], work.trips[second]) ||
+		work.canVisit != nil && work.canVisit(first, second)
 }
 
 func convert(service Service) *timetable {
@@ -79,7 +75,13 @@ func convert(service Service) *timetable {
 		leg := dispatch.Leg{From: dispatch.Stop(run.From), To: dispatch.Stop(run.To)}
 		rules.EmptyMinutes[leg] = int64(run.Minutes)
 	}
-	return &timetable{rules, asTrips(service.Journeys), asTrips(service.RoundTrips)}
+	work := &timetable{rules: rules, trips: asTrips(service.Journeys)}
+	if roundTrips := asTrips(service.RoundTrips); len(roundTrips) > 0 {
+		work.canVisit = func(first, second int) bool {
+			return rules.CanFollow(roundTrips[first], roundTrips[second])
+		}
+	}
+	return work
 }
 
 func asTrips(journeys []Journey) []dispatch.Trip {

@@ -70,19 +70,24 @@ fn Links.search(self, connections: Connections) -> Search {
   search
 }
 
-// Marks and returns the trips that could follow `seeker`, and weren't wanted yet.
+// Marks and returns the trips that could follow `seeker`, and weren't wanted yet. Their order
+// decides which path is found first, and so which rematched plan is reported.
 fn Search.want_followers(edit self, connections: Connections, seeker: Size) -> List<Size> {
   var followers = List<Size>()
+
+  // If a departure is already wanted, so are all the later ones from its stop. So a stop's queue is
+  // walked forwards, as far as the first that's wanted.
   for earliest in connections.earliest[seeker] {
-    // If a departure is already wanted, so are all the later ones from its stop.
-    var candidate: Size? = earliest
-    while candidate is some(follower) and @wanted_by[follower] is none {
+    if @wanted_by[earliest] is not none { continue }  // Most are, so this saves finding the queue.
+    for follower in connections.queue_from(earliest) {
+      if @wanted_by[follower] is not none { break }
       @wanted_by[follower] = seeker
       followers.push(follower)
-      candidate = connections.next_departure[follower]
     }
   }
 
+  // That doesn't hold of the depot's queue, since any pull-out's trip may be wanted directly. So a
+  // count says how far it has been tried, and each seeker goes on backwards from there.
   while @untried_pull_outs > connections.missed_pull_outs[seeker] {
     @untried_pull_outs -= 1
     follower = connections.pull_outs[@untried_pull_outs]

@@ -20,41 +20,38 @@ pub fn Transfers.of(table: Timetable, connections: Connections) -> Transfers {
   }
 
   if table.depot is some(depot) {
-    transfers.add_short_waits(table, connections)
+    transfers.add_direct_by_stretch(table, connections)
     transfers.add_visits(table, depot)
   } else {
-    transfers.add_drives(table, connections)
+    transfers.add_direct_by_queue(table, connections)
   }
 
   transfers
 }
 
-// With no depot, a bus drives to the first departure that it can catch, and may wait there for
-// any later one.
-fn Transfers.add_drives(edit self, table: Timetable, connections: Connections) {
+// The direct connections, where there's no depot. A bus drives to the first departure that it can
+// catch, and may wait along the stop's queue for any later one.
+fn Transfers.add_direct_by_queue(edit self, table: Timetable, connections: Connections) {
   for trip, followers in connections.earliest {
     for follower in followers {
       minutes = table.empty_minutes_between(trip, follower)
       @after_trip[trip].push(Hop { place: follower, minutes })
     }
 
-    if connections.next_departure[trip] is some(next) {
+    if connections.queue_from(trip).get(1) is some(next) {
       @onward[trip].push(Hop { place: next, minutes: 0 })
     }
   }
 }
 
-// With a depot, a bus only goes directly to a stretch of each stop's departures. It visits before
-// any later one, if that takes fewer empty minutes or spares it too long a wait.
-fn Transfers.add_short_waits(edit self, table: Timetable, connections: Connections) {
-  var position = List.filled(table.trips.size, 0), stretches = Stretches()
-  for queue in connections.queues {
-    for at, trip in queue { position[trip] = at }
-  }
-
+// The direct connections, where there's a depot. A bus only goes directly to a stretch of each
+// stop's queue. It visits before any later departure, if that takes fewer empty minutes or spares
+// it too long a wait.
+fn Transfers.add_direct_by_stretch(edit self, table: Timetable, connections: Connections) {
+  var stretches = Stretches()
   for first, followers in connections.earliest {
     for follower in followers {
-      in_reach = connections.queues[table.trips[follower].from][position[follower]..]
+      in_reach = connections.queue_from(follower)
       direct_count = in_reach.partition_point(second => {
         table.visit_between(table.trips[first], table.trips[second]) is none
       })
