@@ -1,5 +1,5 @@
 // What makes a plan workable, however it was made.
-import ./timetable { Timetable, Trip, can_go_directly, can_visit, listed_visit }
+import ./timetable { Timetable, listed_minutes, listed_pull_in, listed_pull_out }
 
 // Each day is one bus's trips, in the order that it runs them. A plan holds no times of its own, so
 // it can't move a trip from its published time.
@@ -26,40 +26,6 @@ pub proof fn runs_each_once(table: Timetable, plan: Plan) {
   spec all_trips = range_list(0, table.trips.size)
   prove every trip in all_run { 0 <= trip < table.trips.size }
   prove every trip in 0..table.trips.size { all_run.count_of(trip) == all_trips.count_of(trip) }
-}
-
-// If there's time for both ways, a bus goes directly unless the visit has fewer empty minutes, or
-// going directly would leave it waiting for more than the longest wait.
-pub spec fn visits(table: Timetable, first: Trip, second: Trip) -> Bool {
-  ready = first.arrives + table.recovery
-  if not can_visit(table, first.to, ready, second.from, second.departs) { return false }
-  if not can_go_directly(table, first.to, ready, second.from, second.departs) { return true }
-
-  direct = table.empty_runs.get((first.to, second.from)) else 0
-  (listed_visit(table, first.to, second.from) else 0) < direct
-    or (table.longest_wait() is some(longest) and second.departs - (ready + direct) > longest)
-}
-
-// The minutes that are listed for the way that a bus goes between two trips, or 0 if none are.
-pub spec fn listed_minutes(table: Timetable, first: Size, second: Size) -> Int {
-  if first >= table.trips.size or second >= table.trips.size { return 0 }
-  (from, to) = (table.trips[first].to, table.trips[second].from)
-  if visits(table, table.trips[first], table.trips[second]) {
-    listed_visit(table, from, to) else 0
-  } else {
-    table.empty_runs.get((from, to)) else 0
-  }
-}
-
-// The same for the run from the depot to a trip, and for the one back from it.
-pub spec fn listed_pull_out(table: Timetable, trip: Size) -> Int {
-  (some(depot), some(served)) = (table.depot, table.trips.get(trip)) else return 0
-  if served.from == depot.stop { 0 } else { table.empty_runs.get((depot.stop, served.from)) else 0 }
-}
-
-pub spec fn listed_pull_in(table: Timetable, trip: Size) -> Int {
-  (some(depot), some(served)) = (table.depot, table.trips.get(trip)) else return 0
-  if served.to == depot.stop { 0 } else { table.empty_runs.get((served.to, depot.stop)) else 0 }
 }
 
 // How long a bus has driven empty by the end of the last of these trips.

@@ -1,8 +1,6 @@
 // A plan as the lines of work that the report prints, with its claims in a reader's terms.
-import ./plan {
-  Plan, empty_driving, empty_driving_in, empty_driving_until, is_day, is_workable, listed_minutes,
-}
-import ./timetable { Stop, Timetable, Trip, can_visit }
+import ./plan { Plan, empty_driving, empty_driving_in, empty_driving_until, is_day, is_workable }
+import ./timetable { Stop, Timetable, Trip, can_visit, listed_minutes }
 
 // A run from or to the depot may lie outside the service day.
 pub data Span { start: Int, from: Stop, end: Int, to: Stop }
@@ -224,7 +222,7 @@ fn lines_between(table: Timetable, bus: Size, first: Size, second: Size) -> List
   claim minutes_shown_empty(result) == listed_minutes(table, first, second)
 
   if table.depot is some(depot)
-      and table.visit_between(table.trips[first], table.trips[second]) is not none {
+      and table.chosen_visit(table.trips[first], table.trips[second]) is not none {
     return visit(table, bus, first, depot.stop, second)
   }
 

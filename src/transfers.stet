@@ -53,7 +53,7 @@ fn Transfers.add_direct_by_stretch(edit self, table: Timetable, connections: Con
     for follower in followers {
       in_reach = connections.queue_from(follower)
       direct_count = in_reach.partition_point(second => {
-        table.visit_between(table.trips[first], table.trips[second]) is none
+        table.chosen_visit(table.trips[first], table.trips[second]) is none
       })
 
       if direct_count == 0 { continue }

@@ -4,11 +4,8 @@
 // bus starts its day worth more than a new one, or ends it worth less than nothing. On its way to,
 // between or from its trips, it gains no more than the minutes that it drives empty. So whatever
 // worth the trips use up has to be supplied by new buses or by empty driving, in any plan.
-import ./plan {
-  Plan, empty_driving, empty_driving_until, is_day, is_workable, listed_minutes, listed_pull_in,
-  listed_pull_out, runs_each_once,
-}
-import ./timetable { Stop, Timetable }
+import ./plan { Plan, empty_driving, empty_driving_until, is_day, is_workable, runs_each_once }
+import ./timetable { Stop, Timetable, listed_minutes, listed_pull_in, listed_pull_out }
 
 pub data Worth { at_start: Int, at_end: Int }
 
