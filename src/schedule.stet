@@ -86,44 +86,39 @@ pub proof fn rounding_keeps_the_totals(one: Schedule, other: Schedule) {
 // Only a bug, here or in the Go code, can cause this.
 pub data FailedCheck {}
 
+fn check(holds: Bool) {
+  claim succeeds == holds
+
+  if not holds { fail FailedCheck {} }
+}
+
+// Every check of a plan is made here. A search may not end if it's given an unworkable plan, so the
+// two plans that searches start from are checked first. The other checks can wait until the end.
 pub fn Schedule.make(table: Timetable) -> Schedule {
   claim if succeeds { identical(result.table, table) }
 
   service = Service.of(table)
   old_plan = Plan { days: Legacy.first_available(service) }
-  if not old_plan.passes_check(table) { fail FailedCheck {} }
+  check(old_plan.passes_check(table))
 
   connections = Connections.find(table)
-  rematched = rematch.minimize_fleet(table, connections, old_plan)
+  Rematched { plan: rematched, bound } = rematch.minimize_fleet(table, connections, old_plan)
   transfers = Transfers.of(table, connections)
-  trimmed = trim.least_empty_driving(table, transfers, rematched.plan.fleet())
+  fleet = rematched.fleet()
+  trimmed = trim.least_empty_driving(table, transfers, fleet)
 
   // The searches infer most connections from an earlier one, so the old test has the last word.
-  if not Legacy.accepts(service, trimmed.days) { fail FailedCheck {} }
-  if not trimmed.passes_check(table) { fail FailedCheck {} }
-
+  check(Legacy.accepts(service, trimmed.days))
+  check(trimmed.passes_check(table))
   valuation = appraise.valuation_for(table, transfers, trimmed) else fail FailedCheck {}
-  Schedule.checked(table, old_plan, rematched, trimmed, valuation) else fail FailedCheck {}
-}
 
-fn Schedule.checked(
-  table: Timetable,
-  old_plan: Plan,
-  rematched: Rematched,
-  trimmed: Plan,
-  valuation: Valuation,
-) -> Schedule? {
-  proved require is_workable(table, old_plan), is_workable(table, trimmed)
-  claim if result is some(schedule) { identical(schedule.table, table) }
-
-  bound = rematched.bound
-  fleet = trimmed.fleet()
-  if not rematched.plan.passes_check(table) or rematched.plan.fleet() != fleet { return none }
-  if not bound.passes_check(table) or fleet != bound.fewest_buses() { return none }
-  if not valuation.passes_check(table) { return none }
-  if trimmed.empty_minutes(table) != valuation.least_empty_minutes(fleet) { return none }
+  // Both new plans have the fewest buses, and the trimmed one has the least empty driving.
+  check(rematched.passes_check(table) and trimmed.fleet() == fleet)
+  check(bound.passes_check(table) and bound.fewest_buses() == fleet)
+  check(valuation.passes_check(table))
+  check(trimmed.empty_minutes(table) == valuation.least_empty_minutes(fleet))
 
   proof no_plan_beats(table, bound, old_plan)
-  proof no_plan_drives_less(table, valuation, rematched.plan)
-  Schedule { table, old_plan, rematched: rematched.plan, trimmed, bound, valuation }
+  proof no_plan_drives_less(table, valuation, rematched)
+  Schedule { table, old_plan, rematched, trimmed, bound, valuation }
 }
