@@ -90,11 +90,15 @@ pub fn Numbering.number(edit self, name: Str) -> Size {
   @names.size - 1
 }
 
+// A name as the report's tables show it, which is safe to print. The library only does that to a
+// table's cells, so this makes a table of one cell and drops its line break.
+pub fn as_shown(name: Str) -> Text { unicode.format_table([[name]], []).trim_suffix("\n") }
+
 // What a reader sees of a name in the report's tables. They can't tell one kind of space from
 // another, or whether an accent is a character of its own.
 pub fn appearance(name: Str) -> Text {
   var visible = ""
-  for char in unicode.format_table([[name]], []).chars {
+  for char in as_shown(name).chars {
     if not unicode.is_default_ignorable(char) { visible.push_char(char) }
   }
 

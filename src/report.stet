@@ -3,6 +3,7 @@ import unicode
 import ./bound { Bound, Role }
 import ./clock
 import ./input/runs_file { IgnoredRuns }
+import ./names { as_shown }
 import ./plan { Plan, empty_driving, is_workable }
 import ./roster { Span, Line }
 import ./schedule { Schedule }
@@ -87,10 +88,10 @@ fn comparison(schedule: Schedule) -> Text {
     """
 }
 
-// Its lines go directly under the report's first. The name is shown as the tables show it.
+// Its lines go directly under the report's first.
 fn depot_heading(table: Timetable) -> Text {
   depot = table.depot else return ""
-  var heading = unicode.format_table([["Depot: {table.stops[depot.stop]}"]], [])
+  var heading = "Depot: {as_shown(table.stops[depot.stop])}\n"
   if depot.longest_wait is some(wait) { heading.add("Longest wait: {count_minutes(wait)}\n") }
   if depot.rounding is some(step) { heading.add("Pull-out rounding: {count_minutes(step)}\n") }
   heading
@@ -115,9 +116,7 @@ fn unlisted_runs(table: Timetable) -> Text? {
   }
 
   (from, to) = try example
-
-  // This makes the names safe to print, and shows them as the tables do.
-  pair = unicode.format_table([["{table.stops[from]} to {table.stops[to]}"]], []).trim()
+  pair = "{as_shown(table.stops[from])} to {as_shown(table.stops[to])}".trim()
   assumption = if table.depot is none {
     "no bus can drive empty there"
   } else {

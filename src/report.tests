@@ -32,8 +32,10 @@ test "turning round at a stop is shown as empty driving" {
   expect text.contains("  1  empty   23:58  Y     24:01  Y\n")
 }
 
-test "the warning names a stop as the tables do" {
+test "the warning names stops as the tables do, but for any space at the pair's ends" {
   expect report(["a,X,6:00,Y\u{200f},6:30"], []).contains(", such as Y to X.\n")
+  expect report(["a,\u{200f} X \u{200f},6:00,\u{200f} Y \u{200f},6:30"], [])
+    .contains(", such as Y  to  X.\n")
 }
 
 // The names are set by hand, since a file's can't have a line break.
