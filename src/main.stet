@@ -6,45 +6,10 @@ import ./input/depot_checks
 import ./input/runs_file { IgnoredRuns }
 import ./input/trips_file
 import ./names
+import ./options { Options }
 import ./report
 import ./schedule { Schedule }
-import ./timetable { Depot, Minutes, Rounding, Timetable }
-
-// Plans each bus's day with as few buses as possible, and compares that with the old plan.
-data Options {
-  trips: cli.File,             // a CSV file with the columns trip, from, departs, to and arrives
-  empty_runs: cli.File,        // a CSV file with the columns from, to and minutes
-  recovery: Minutes,           // how long a bus has to pause after each trip
-  depot: Text?,                // the one stop where every bus starts and ends its day
-  longest_wait: Minutes?,      // visit the depot rather than wait longer than this at a stop
-  round_pull_outs: Rounding?,  // leave the depot early, at a multiple of this
-  old_days: Bool,              // print each bus's day in the old plan too
-}
-  where longest_wait is none or depot is not none, "--longest-wait needs --depot",
-    round_pull_outs is none or depot is not none, "--round-pull-outs needs --depot"
-
-Options is cli.Cli {
-  trips as "TRIPS",
-  empty_runs as "EMPTY_RUNS",
-  recovery as "--recovery MINUTES",
-  depot as "--depot STOP",
-  longest_wait as "--longest-wait MINUTES",
-  round_pull_outs as "--round-pull-outs MINUTES"
-}
-
-// cli.read keeps the last of a repeated option. Asking it to refuse repeats would refuse a second
-// --recovery too, and its help says of a List that it can be repeated.
-fn repeats_depot() -> Bool {
-  args = Env.args()
-  end_of_options = args.find_where(arg => arg == "--") else args.size
-  args[..end_of_options].count(arg => arg == "--depot" or arg.starts_with("--depot=")) > 1
-}
-
-// cli.read leaves the range out of its message if a number is too long for an Int.
-fn with_rounding_range(take error: cli.Error) -> cli.Error {
-  if error.reason is not :invalid or error.name.unquoted() != "--round-pull-outs" { return error }
-  cli.invalid("fewer-buses", "--round-pull-outs must be 1 to 60")
-}
+import ./timetable { Depot, Timetable }
 
 type BadInput { message: LogLine }
 
@@ -128,13 +93,7 @@ fn main() -> u8 {
   // It succeeds just when the whole report was written.
   claim if io.write_stdout returned _ { result == 0 } else { result != 0 or cli.report called }
 
-  options = cli.read<Options>("fewer-buses") catch e { return cli.report(with_rounding_range(e)) }
-  if repeats_depot() {
-    return cli.report(
-      cli.invalid("fewer-buses", "--depot is given twice, but there can only be one")
-    )
-  }
-
+  options = Options.read() catch e { return cli.report(e) }
   (table, ignored) = read_timetable(options) catch e {
     return io.report(2, "fewer-buses: {e.message}")
   }
