@@ -120,7 +120,7 @@ The report ends by calling some trips *key trips*, *later trips* or *bridges*. C
 a later trip or a bridge can follow a key trip or a later trip. A bus then has to run a bridge
 between any two of its key trips, so every plan needs as many buses as there are key trips, less the
 bridges. That is the new plan's fleet. Often there are no bridges. With a depot, a trip can follow
-another if there's time either to go directly or to visit. `audit_bound` in test/city.py makes this
+another if there's time either to go directly or to visit. `audit_bound` in test/support/audit.py makes this
 check from the printed report.
 
 ## What's proved, checked and tested

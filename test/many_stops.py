@@ -2,7 +2,10 @@
 """Plans door-to-door trips from a depot, which has to take under a minute."""
 import re
 
-from city import Timetable, audit_days, first_available, plan
+from support.audit import audit_days
+from support.program import plan
+from support.rules import first_available
+from support.timetables import Timetable
 
 
 def door_to_door(trip_count):
@@ -15,7 +18,7 @@ def door_to_door(trip_count):
     return Timetable(trips, runs, 5, "Yard")
 
 
-# The rest of city.py's audit tries every pair of stops, which is too slow here.
+# The rest of the audit tries every pair of stops, which is too slow here.
 table = door_to_door(7000)
 expected_old_days = first_available(table)
 for longest_wait in (None, 45):

@@ -1,5 +1,5 @@
 #!/usr/bin/env python3
-"""Rounds the pull-outs of depot.py's timetables, and audits what the built program prints.
+"""Rounds the pull-outs of made-up timetables, and audits what the built program prints.
 
 An argument sets the number of trips in the city, such as 13000.
 """
@@ -7,8 +7,9 @@ import random
 import re
 import sys
 
-from city import audit_city, audit_village, make_city, make_village, plan
-from depot import with_depot, with_yard
+from support.audit import audit_city, audit_village
+from support.program import plan
+from support.timetables import make_city, make_village, with_depot, with_yard
 
 
 def days_without_pull_outs(section):
