@@ -5,7 +5,7 @@ import re
 from support.audit import audit_days
 from support.program import plan
 from support.rules import first_available
-from support.timetables import Timetable
+from support.timetables import Timetable, Trip
 
 
 def door_to_door(trip_count):
@@ -13,7 +13,7 @@ def door_to_door(trip_count):
     trips, runs = {}, {}
     for i in range(trip_count):
         departs = 360 + 7 * i % 900
-        trips[f"T{i}"] = (departs, f"A{i}", departs + 60, f"B{i}")
+        trips[f"T{i}"] = Trip(departs, f"A{i}", departs + 60, f"B{i}")
         runs["Yard", f"A{i}"], runs[f"B{i}", "Yard"] = 5 + i % 23, 5 + i % 19
     return Timetable(trips, runs, 5, "Yard")
 
@@ -24,8 +24,7 @@ expected_old_days = first_available(table)
 for longest_wait in (None, 45):
     table = table._replace(longest_wait=longest_wait)
     report = plan(table, timeout=60)
-    summary, new, old, _ = re.split(r"^(?:THE ... PLAN|WHY .*)\n", report, flags=re.M)
-    assert re.search(r"^New.* 750 +209896$", summary, re.M), summary
-    days, minutes = audit_days(new, table)
+    assert re.search(r"^New.* 750 +209896$", report.summary, re.M), report.summary
+    days, minutes = audit_days(report.new_days, table)
     assert (len(days), minutes) == (750, 209_896)
-    assert audit_days(old, table)[0] == expected_old_days
+    assert audit_days(report.old_days, table)[0] == expected_old_days

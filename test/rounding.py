@@ -4,7 +4,6 @@
 An argument sets the number of trips in the city, such as 13000.
 """
 import random
-import re
 import sys
 
 from support.audit import audit_city, audit_village
@@ -19,9 +18,9 @@ def days_without_pull_outs(section):
 
 def unmoved(report):
     """Returns all that rounding has to leave alone. Only the new plan's buses may be renumbered."""
-    summary, new, old, bound = re.split(r"^(?:THE ... PLAN\n.*|WHY .*)\n", report, flags=re.M)
-    totals = summary.partition("\n\n")[2]
-    return totals, sorted(days_without_pull_outs(new)), days_without_pull_outs(old), bound
+    totals = report.summary.partition("\n\n")[2]
+    new, old = days_without_pull_outs(report.new_days), days_without_pull_outs(report.old_days)
+    return totals, sorted(new), old, report.bound
 
 
 for seed in range(300):

@@ -3,12 +3,13 @@ import re
 import time
 
 from .program import clock, plan
-from .rules import can_reach, first_available, moves_between, pull_in, pull_out
+from .rules import Move, can_reach, first_available, moves_between, pull_in, pull_out
 from .timetables import used_stops, with_unused_stops
 
 
-def cells(departs, start, arrives, end):
-    return [clock(departs), start, clock(arrives), end]
+def cells(span):
+    """How a Trip or a Move is shown under Start, From, End and To."""
+    return [clock(span.departs), span.start, clock(span.arrives), span.end]
 
 
 def counted(number, one, many):
@@ -19,7 +20,7 @@ def audit_days(section, table):
     """Returns each bus's trips, and the buses' empty minutes."""
     trips, recovery = table.trips, table.recovery
     days = {}
-    for bus, *row in (line.split() for line in section.splitlines()[1:] if line):
+    for bus, *row in (line.split() for line in section.splitlines() if line):
         days.setdefault(bus, []).append(row)
     assert list(days) == [str(bus + 1) for bus in range(len(days))], "the buses are misnumbered"
 
@@ -29,17 +30,18 @@ def audit_days(section, table):
         run.append(names)
         moves, ready, here = [], 0, None
         for name in names:
-            departs, start, arrives, end = trips[name]
+            trip = trips[name]
             if here is not None:
-                moves += moves_between(table, here, ready, start, departs)
+                moves += moves_between(table, here, ready, trip.start, trip.departs)
             elif table.depot:
-                moves.append(pull_out(table, start, departs))
-            moves.append((f"trip {name}", *trips[name]))
-            ready, here = arrives + recovery, end
+                moves.append(pull_out(table, trip.start, trip.departs))
+            moves.append(Move(f"trip {name}", *trip))
+            ready, here = trip.arrives + recovery, trip.end
         if table.depot:
             moves.append(pull_in(table, here, ready))
-        assert rows == [work.split() + cells(*span) for work, *span in moves], rows
-        total += sum(end - start for work, start, _, end, _ in moves if not work.startswith("trip"))
+        assert rows == [move.work.split() + cells(move) for move in moves], rows
+        empty = [move for move in moves if not move.work.startswith("trip")]
+        total += sum(move.arrives - move.departs for move in empty)
 
     assert sorted(name for day in run for name in day) == sorted(trips), "a trip isn't run once"
     return run, total
@@ -51,16 +53,17 @@ def audit_bound(section, table):
     argument, rows = section.split("\n\n")
     roles = {}
     for role, name, *row in (line.split() for line in rows.splitlines()[1:]):
-        assert name not in roles and row == cells(*trips[name])
+        assert name not in roles and row == cells(trips[name])
         roles[name] = role
 
     # It's enough to try the first bus that's ready at each stop on the last forbidden departures.
     first_ready, last_forbidden = {}, {}
-    for name, (departs, start, arrives, end) in trips.items():
+    for name, trip in trips.items():
         if roles.get(name) in ("key", "later"):
-            first_ready[end] = min(arrives + recovery, first_ready.get(end, float("inf")))
+            ready = trip.arrives + recovery
+            first_ready[trip.end] = min(ready, first_ready.get(trip.end, ready))
         if roles.get(name) not in ("later", "bridge"):
-            last_forbidden[start] = max(departs, last_forbidden.get(start, 0))
+            last_forbidden[trip.start] = max(trip.departs, last_forbidden.get(trip.start, 0))
     for here, ready in first_ready.items():
         for there, departs in last_forbidden.items():
             is_broken = can_reach(table, here, ready, there, departs)
@@ -94,7 +97,8 @@ def audit_summary(summary, table, old, new):
         heading += f"Pull-out rounding: {counted(rounding, 'minute', 'minutes')}\n"
     assert summary.startswith(f"{heading}\nPlan ")
 
-    starts, ends = ({trip[column] for trip in trips.values()} for column in (1, 3))
+    starts = {trip.start for trip in trips.values()}
+    ends = {trip.end for trip in trips.values()}
     unlisted = {(a, b) for a in ends for b in starts if a != b and (a, b) not in runs}
     warning = re.search(r"run is listed for (.*) of stops, such as (.*) to (.*)\.", summary)
     assert bool(warning) == bool(unlisted)
@@ -110,41 +114,40 @@ def audit_numbers(days, table):
     rows = {name: row for row, name in enumerate(table.trips)}
     starts = []
     for first, *_ in days:
-        departs, start, _, _ = table.trips[first]
-        starts.append((pull_out(table, start, departs)[1] if table.depot else departs, rows[first]))
+        trip = table.trips[first]
+        begins = pull_out(table, trip.start, trip.departs) if table.depot else trip
+        starts.append((begins.departs, rows[first]))
     assert starts == sorted(starts), "the buses are out of order"
 
 
 def audit_ignored(report, table):
-    """Checks that each run that can't apply is owned up to. Returns the rest of the report."""
-    used = used_stops(table)
+    """Checks that each run that can't apply is owned up to. Returns the rest of the text."""
+    text, used = report.text, used_stops(table)
     ignored = [leg for leg in table.runs if not used.issuperset(leg)]
     unused = dict.fromkeys(stop for leg in ignored for stop in leg if stop not in used)
     if ignored:
         paragraph = f"The plans ignore {counted(len(ignored), 'empty run', 'empty runs')}. "
         paragraph += "Check the spelling of each stop below, which no trip uses.\n"
         paragraph += "".join(f"  {stop}\n" for stop in unused)
-        assert f".\n\n{paragraph}\nTHE NEW PLAN\n" in report, "the ignored runs aren't reported"
-        report = report.replace(f"{paragraph}\n", "", 1)
-    assert "The plans ignore" not in report, "a run that applies is called ignored"
-    return report
+        assert f".\n\n{paragraph}\nTHE NEW PLAN\n" in text, "the ignored runs aren't reported"
+        text = text.replace(f"{paragraph}\n", "", 1)
+    assert "The plans ignore" not in text, "a run that applies is called ignored"
+    return text
 
 
 def audit(report, table):
     """Returns the three plans' totals."""
-    heading = re.compile(r"^(?:THE ... PLAN|WHY .*)\n", re.M)
-    summary, new_section, old_section, evidence = heading.split(report)
-    totals = re.findall(r"^(?:Old|Rematched|New).* (\d+) +(\d+)$", summary, flags=re.M)
+    totals = re.findall(r"^(?:Old|Rematched|New).* (\d+) +(\d+)$", report.summary, flags=re.M)
     old, rematched, new = ((int(buses), int(minutes)) for buses, minutes in totals)
 
-    old_days, old_minutes = audit_days(old_section, table)
-    new_days, new_minutes = audit_days(new_section, table)
+    old_days, old_minutes = audit_days(report.old_days, table)
+    new_days, new_minutes = audit_days(report.new_days, table)
     assert old_days == first_available(table)
     assert (len(old_days), old_minutes) == old and (len(new_days), new_minutes) == new
-    assert audit_bound(evidence, table) == new[0] == rematched[0] <= old[0]
+    assert audit_bound(report.bound, table) == new[0] == rematched[0] <= old[0]
     assert new[1] <= rematched[1]
     audit_numbers(new_days, table)
-    audit_summary(summary, table, old, new)
+    audit_summary(report.summary, table, old, new)
     audit_ignored(report, table)
     return f"old {old}, rematched {rematched}, new {new}"
 
@@ -166,5 +169,5 @@ def audit_village(village, seed):
         wider = with_unused_stops(village, 1 + seed % 8 if seed % 100 else 5000, seed)
         assert audit_ignored(plan(wider), wider) == audit_ignored(report, village)
     except AssertionError as error:
-        raise AssertionError(f"village {seed}: {village}\n{report}") from error
+        raise AssertionError(f"village {seed}: {village}\n{report.text}") from error
     return report

@@ -1,5 +1,10 @@
 """A slow, plain model of the rules in NOTES.md, which shares no code with the program."""
+from collections import namedtuple
+
 from .program import clock
+
+# A row of a bus's day. After its work, it has the fields of a Trip.
+Move = namedtuple("Move", "work departs start arrives end")
 
 
 def empty_minutes(runs, here, there):
@@ -32,16 +37,16 @@ def pull_out(table, there, departs, ready=float("-inf")):
         stands = departs - (mark + minutes)
         if mark >= ready and (table.longest_wait is None or stands <= table.longest_wait):
             leaves = mark
-    return ("pull-out", leaves, table.depot, leaves + minutes, there)
+    return Move("pull-out", leaves, table.depot, leaves + minutes, there)
 
 
 def pull_in(table, here, ready):
     back = ready + pull_minutes(table.runs, here, table.depot)
-    return ("pull-in", ready, here, back, table.depot)
+    return Move("pull-in", ready, here, back, table.depot)
 
 
 def moves_between(table, here, ready, there, departs):
-    """Returns the rows between two trips, each as (work, start, from, end, to)."""
+    """Returns the Moves between two trips."""
     direct, visit = ways(table, here, ready, there, departs)
     assert (direct, visit) != (None, None), f"the bus can't be at {there} by {clock(departs)}"
     longest_wait = float("inf") if table.longest_wait is None else table.longest_wait
@@ -49,24 +54,24 @@ def moves_between(table, here, ready, there, departs):
         direct is None or visit < direct or departs - (ready + direct) > longest_wait
     ):
         inward, depot = pull_in(table, here, ready), table.depot
-        back, turning = inward[3], table.runs.get((depot, depot), 0)
-        turn = [("empty", back, depot, back + turning, depot)] if turning else []
+        back, turning = inward.arrives, table.runs.get((depot, depot), 0)
+        turn = [Move("empty", back, depot, back + turning, depot)] if turning else []
         return [inward, *turn, pull_out(table, there, departs, ready=back + turning)]
-    return [("empty", ready, here, ready + direct, there)] if here != there or direct else []
+    return [Move("empty", ready, here, ready + direct, there)] if here != there or direct else []
 
 
 def first_available(table):
     """Returns the days that the old plan's rule gives."""
     trips, recovery = table.trips, table.recovery
     days, buses = [], []
-    for name in sorted(trips, key=lambda name: trips[name][0]):
-        departs, start, arrives, end = trips[name]
+    for name in sorted(trips, key=lambda name: trips[name].departs):
+        trip = trips[name]
         for bus, (ready, here) in enumerate(buses):
-            if ready <= departs and can_reach(table, here, ready, start, departs):
+            if ready <= trip.departs and can_reach(table, here, ready, trip.start, trip.departs):
                 days[bus].append(name)
-                buses[bus] = (arrives + recovery, end)
+                buses[bus] = (trip.arrives + recovery, trip.end)
                 break
         else:
             days.append([name])
-            buses.append((arrives + recovery, end))
+            buses.append((trip.arrives + recovery, trip.end))
     return days

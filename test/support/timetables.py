@@ -2,7 +2,9 @@
 import random
 from collections import namedtuple
 
-# trips is {id: (departs, from, arrives, to)} in the file's order.
+Trip = namedtuple("Trip", "departs start arrives end")
+
+# trips is {name: Trip} in the file's order.
 # runs is {(from, to): minutes}, also in the file's order.
 Timetable = namedtuple(
     "Timetable", "trips runs recovery depot longest_wait rounding", defaults=[None, None, None]
@@ -25,7 +27,7 @@ def make_city(route_count, longest_empty_run):
             while departs < 1500:
                 is_rush = 420 <= departs < 540 or 960 <= departs < 1110
                 arrives = departs + distance(start, end) + (20 if is_rush else 10)
-                trips[f"T{len(trips)}"] = (departs, start, arrives, end)
+                trips[f"T{len(trips)}"] = Trip(departs, start, arrives, end)
                 departs += headway // 2 if is_rush else headway
 
     runs = {(a, b): distance(a, b) for a in places for b in places if a != b}
@@ -35,7 +37,7 @@ def make_city(route_count, longest_empty_run):
 
 def with_odd_runs(city):
     """Gives every third stop a turning time, and makes the shortest empty runs take no time."""
-    stops = sorted({start for _, start, _, _ in city.trips.values()})
+    stops = sorted({trip.start for trip in city.trips.values()})
     turns = {(stop, stop): number % 4 for number, stop in enumerate(stops[::3])}
     free = {leg: 0 for leg, minutes in city.runs.items() if minutes <= 4}
     return city._replace(runs=city.runs | turns | free)
@@ -49,13 +51,13 @@ def make_village(seed):
     for number in rng.sample(range(100), rng.randint(1, 40)):
         departs = 1400 + rng.randrange(span)
         arrives = departs + rng.randint(1, 6)
-        trips[f"T{number}"] = (departs, rng.choice(stops), arrives, rng.choice(stops))
+        trips[f"T{number}"] = Trip(departs, rng.choice(stops), arrives, rng.choice(stops))
     legs = [(a, b) for a in stops for b in stops if rng.random() < listed]
     return Timetable(trips, {leg: rng.choice([0, 1, 2, 8]) for leg in legs}, rng.randrange(4))
 
 
 def used_stops(table):
-    stops = {trip[column] for trip in table.trips.values() for column in (1, 3)}
+    stops = {stop for trip in table.trips.values() for stop in (trip.start, trip.end)}
     return stops | {table.depot} if table.depot else stops
 
 
@@ -76,7 +78,10 @@ def with_depot(village, seed):
     rng = random.Random(f"depot {seed}")
     stops = sorted(used_stops(village))
     depot, shift = rng.choice(["Yard", rng.choice(stops)]), rng.choice([-1400, 0, 4470])
-    trips = {name: (d + shift, a, r + shift, b) for name, (d, a, r, b) in village.trips.items()}
+    trips = {
+        name: trip._replace(departs=trip.departs + shift, arrives=trip.arrives + shift)
+        for name, trip in village.trips.items()
+    }
     legs = [(depot, stop) for stop in stops] + [(stop, depot) for stop in stops]
     runs = {leg: rng.choice([0, 1, 3, 9]) for leg in legs if leg != (depot, depot)}
     if rng.random() < 0.5:
