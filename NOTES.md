@@ -22,11 +22,12 @@
 - Spaces around a value, a column's name or the depot's name are dropped. A value that has only
   spaces and invisible characters is blank, and is refused.
 - Two trips, or two stops in either file or `--depot`, can't have different names that read alike.
-  Invisible characters, the kind or width of a space, and the way that an accent is encoded don't set
-  two names apart, or disguise a ditto mark.
-- Capitals matter in every name, and only the trips file's own stops are compared without them. So
-  `--depot harbor` is a separate place from the trips' `Harbor`.
-- A line break is an LF or a CR, even at a cell's end. Other separators, such as U+2028, are allowed.
+  Invisible characters, the kind or width of a space, and the way that an accent is encoded don't
+  set two names apart, or disguise a ditto mark.
+- Capitals matter in the name of a column or the depot. So `--depot harbor` is a separate place from
+  the trips' `Harbor`.
+- A line break is an LF or a CR, even at a cell's end. Other separators, such as U+2028, are
+  allowed.
 - A pair of stops may be listed only once, and a run that's ignored still has to be valid.
 - `--recovery`, `--longest-wait` and an empty run's minutes are from 0 to 4,294,967,295.
 - `--depot` may be given only once. If another option is repeated, its last value counts.
@@ -47,8 +48,8 @@
   no time to visit waits, however long.
 - Rounding applies in both plans, and counts from 00:00. The bus then stands at the stop, which has
   no row and isn't empty driving. A pull-out keeps its unrounded time, with no mark, if its trip
-  starts at the depot, if a visiting bus wouldn't be back and turned by the round time, or if the bus
-  would stand for more than `--longest-wait`, even before its first trip.
+  starts at the depot, if a visiting bus wouldn't be back and turned by the round time, or if the
+  bus would stand for more than `--longest-wait`, even before its first trip.
 
 ### The report
 - The depot, any longest wait and then any rounding are given directly under the first line.
