@@ -76,8 +76,8 @@ The last two need `--depot`. [NOTES.md](NOTES.md) has the finer rules.
 - Every row is on one line. A cell with a line break is refused, even in the header or an ignored
   column, since stray quotes could hide rows in it. Blank lines are skipped, and a quoted cell may
   have commas and quotes.
-- A stop or a depot can't be just a ditto mark, which is one of `"`, `“`, `”` or `〃`. Other names may
-  have quotes, and other columns may have dittos.
+- A stop or a depot can't be just a ditto mark, which is one of `"`, `“`, `”` or `〃`. Other names
+  may have quotes, and other columns may have dittos.
 - The trips file is refused if two of its stops differ only in capitals, as Église and église do. By
   Unicode's default rules, ß goes with SS, but Turkish ı doesn't go with I, nor İ with i. Trips'
   names may differ that way, and a `harbor` that's only in the empty runs is ignored and listed.

@@ -22,6 +22,12 @@ pub spec fn has_no_ditto(stops: [Text]) -> Bool {
   }
 }
 
+// The names are as they were, but for a new one with this number.
+pub spec fn only_adds(before: [Text], after: [Text], number: Size) -> Bool {
+  number < after.size
+    and after == if before.has(after[number]) { before } else { before + [after[number]] }
+}
+
 // Whether capitals are enough to set two names apart.
 pub type Capitals = significant | ignored
 
@@ -61,6 +67,10 @@ pub fn Numbering.of(names: [Text]) -> Numbering {
 }
 
 pub fn Numbering.number_stop(edit self, name: Str) -> Stop {
+  claim if succeeds {
+    only_adds(old @names, @names, result) and @names[result] == name
+  }
+
   claim if succeeds { has_no_ditto([name]) }
 
   if looks_blank(name) { fail BadName.blank }
@@ -71,9 +81,7 @@ pub fn Numbering.number_stop(edit self, name: Str) -> Stop {
 // Fails if a different name reads the same.
 pub fn Numbering.number(edit self, name: Str) -> Size {
   claim if succeeds {
-    result < @names.size
-      and @names[result] == name
-      and @names == if (old @names).has(name) { old @names } else { old @names + [name] }
+    only_adds(old @names, @names, result) and @names[result] == name
   }
 
   if @by_name.get(name) is some(number) { return number }

@@ -1,7 +1,7 @@
 // Reads a CSV file a row at a time, and finds a row's values by their columns' names.
 import csv
 import ../clock
-import ../names { BadName, Numbering, looks_blank }
+import ../names { BadName, Numbering, has_no_ditto, looks_blank, names_stop, only_adds }
 import ../timetable { Stop, Time }
 import ./bad_line { BadLine, Problem }
 
@@ -136,6 +136,12 @@ pub fn Rows.cell(self, column: Str) -> Text {
 
 pub fn Rows.stop_cell(self, column: Str, edit stops: Numbering) -> Stop {
   proved require @number > 0 and not @reader.has_failed()
+  claim if succeeds {
+    names_stop(stops.names, result, value_at(@text, @number, column))
+      and has_no_ditto([stops.names[result]])
+  }
+
+  claim if succeeds { only_adds(old stops.names, stops.names, result) }
 
   stops.number_stop(@value(column)) catch e { fail @name_refusal(column, e) }
 }

@@ -56,7 +56,8 @@ pub fn read_trips(text: Str, recovery: Minutes) -> Timetable {
     invariant are_single_lines(sheet_of(text)[..rows.number + 1])
     invariant every at, trip in trips { lists_trip(text, at + 1, stops.names, trip) }
     invariant ids.names == trips.map(trip => trip.id)
-    invariant stops.capitals is :ignored
+    invariant stops.capitals is :ignored and has_no_ditto(stops.names)
+    invariant every stop in 0..stops.names.size { uses_stop(trips, stop) }
 
     id = rows.cell("trip")
     number = ids.number(id) catch e { fail rows.name_refusal("trip", e) }
